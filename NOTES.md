@@ -1,0 +1,28 @@
+# Notes
+
+## Open questions about the spec
+- **Does a rejected span stop the run?** Here it doesn't. The other spans are fitted, the report
+  says how many were rejected, and the exit code is 1.
+- **When are two rows the same span?** Two members can have the same dates, so the export needs a
+  member id. A member may rejoin, even on the day they left. A row that has the join date of a span
+  already counted for that member, or overlaps one, is rejected. The earlier line wins, even if the
+  two disagree about the end.
+- **Up to what day is an active member known to have stayed?** The spec gives no date, and today's
+  would be wrong for an old export, so the analyst has to give the export's date.
+- **What about an end date after the export's date,** as when someone has given notice? It can't be
+  censored, since it has an end date, and counting a departure that hasn't happened would overstate
+  churn. So it's rejected. To count that member as active, clear the end date.
+- **What about a member who leaves on the day they join?** The span is valid and lasts 0 days, where
+  a Weibull density is zero or infinite. The likelihood alone places that departure at half a day.
+- **Do plans with separate shapes share a scale?** Here each plan gets its own shape and scale.
+
+## Rules that must always hold
+1. A span that ends before it starts, or before it entered the records, is rejected with its line
+   number and has no effect on the fit.
+2. No span is counted twice, and none is dropped without my being told.
+3. A member counts as censored exactly when no end date is given.
+4. Durations are whole days between calendar dates.
+5. The shape and scale are the most likely ones, given censoring and late entry. If the data have no
+   such fit, I'm told so and get no numbers.
+6. Projected retention never rises from one month to the next.
+7. Retention and its interval stay between zero and one.
