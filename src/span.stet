@@ -1,0 +1,62 @@
+// One membership, and the rules that turn its dates into days.
+import time { Date }
+
+// The dates of a membership, as the export gives them.
+pub data Dates {
+  joined: Date,
+  entered: Date,  // when the member entered the records
+  ended: Date?,
+}
+
+pub table Flaw        | message: Str {
+  ends_before_joining | "the span ends before it starts"
+  ends_before_entry   | "the span ends before its entry into the records"
+  joins_after_export  | "the span starts after the --as-of date"
+  enters_after_export | "the span enters the records after the --as-of date"
+  ends_after_export   | "the span ends after the --as-of date"
+}
+
+// What the model needs of a span. Both numbers count whole days from the join date.
+pub data Stay {
+  entry_day: Int,  // Had the member left before this, the records wouldn't have them.
+  last_day: Int,
+  is_censored: Bool,
+} where 0 <= entry_day <= last_day
+
+// Measures the span in an export that was made on `as_of`.
+pub fn Dates.stay(self, as_of: Date) -> Stay fails Flaw {
+  // A span is accepted exactly when its dates are in order, and none is after the export.
+  claim succeeds
+    == (@joined <= (@ended else as_of)
+      and @entered <= (@ended else as_of)
+      and (@ended else as_of) <= as_of)
+  claim if succeeds { result.is_censored == (@ended is none) }
+  claim if succeeds {
+    result.last_day == (@ended else as_of).day_number() - @joined.day_number()
+  }
+
+  claim if succeeds {
+    result.entry_day == max(@entered.day_number() - @joined.day_number(), 0)
+  }
+
+  // Nobody is credited with time before the records knew of them, or after the export.
+  claim if succeeds {
+    result.last_day - result.entry_day <= as_of.day_number() - @entered.day_number()
+  }
+
+  if @ended is some(ended) {
+    if ended < @joined { fail Flaw.ends_before_joining }
+    if ended < @entered { fail Flaw.ends_before_entry }
+    if ended > as_of { fail Flaw.ends_after_export }
+  }
+
+  if @joined > as_of { fail Flaw.joins_after_export }
+  if @entered > as_of { fail Flaw.enters_after_export }
+
+  Stay {
+    // A member who was entered ahead of joining has been watched from the first day.
+    entry_day: if @entered < @joined { 0 } else { time.days_between(@joined, @entered) },
+    last_day: time.days_between(@joined, @ended else as_of),
+    is_censored: @ended is none,
+  }
+}
