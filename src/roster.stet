@@ -1,0 +1,67 @@
+// The spans that are counted. A roster can't hold the same span twice.
+import time { Date }
+import ./span { Dates, Stay }
+
+// A row of the export whose dates are in order.
+pub data Span { line: Size, member: Text, plan: Text, dates: Dates, stay: Stay }
+
+// The failure for a span that repeats or overlaps the one on `line`.
+pub data AlreadyCounted { line: Size }
+
+pub type Roster {
+  pub readonly spans: List<Span> = [],
+  positions: Map<Text, List<Size>> = Map(),  // where each member's spans are in `spans`
+}
+  // No two spans of a member begin on the same date, or share any time.
+  claim every later in 0..@spans.size {
+    every earlier in 0..later { not is_counted_twice(@spans[earlier], @spans[later]) }
+  }
+  claim every at, span in @spans { @positions.get(span.member) is some(own) and own.has(at) }
+  claim every member, own in @positions {
+    every at in own { at < @spans.size and @spans[at].member == member }
+  }
+
+// The member is in the gym from the join date up to, but not including, the end date.
+spec fn covers(dates: Dates, day: Date) -> Bool {
+  dates.joined <= day and not (dates.ended is some(ended) and ended <= day)
+}
+
+// If two spans share any day, then they share the later of their join dates.
+spec fn is_counted_twice(a: Span, b: Span) -> Bool {
+  a.member == b.member
+    and (a.dates.joined == b.dates.joined
+      or covers(a.dates, b.dates.joined)
+      or covers(b.dates, a.dates.joined))
+}
+
+// Whatever the day, a roster has a member in the gym at most once.
+pub proof fn no_day_is_counted_twice(roster: Roster, earlier: Size, later: Size, day: Date) {
+  require earlier < later < roster.spans.size
+  require roster.spans[earlier].member == roster.spans[later].member
+  claim not (covers(roster.spans[earlier].dates, day) and covers(roster.spans[later].dates, day))
+}
+
+// Whether `second` is a new membership, which began after `first` and no sooner than its end.
+fn follows(first: Dates, second: Dates) -> Bool {
+  first.joined < second.joined and first.ended is some(ended) and ended <= second.joined
+}
+
+pub fn Roster.new() -> Roster { Roster {} }
+
+pub fn Roster.add(edit self, take span: Span) fails AlreadyCounted {
+  // A span is refused only if it would be counted twice, and otherwise it's added once.
+  claim fails == any counted in old @spans { is_counted_twice(counted, old span) }
+  claim @spans == if succeeds { old @spans + [old span] } else { old @spans }
+
+  if @positions.get(span.member) is some(own) {
+    for at in own {
+      counted = @spans[at]
+      if not (follows(counted.dates, span.dates) or follows(span.dates, counted.dates)) {
+        fail AlreadyCounted { line: counted.line }
+      }
+    }
+  }
+
+  @positions.get_or_insert(span.member, []).push(@spans.size)
+  @spans.push(span)
+}
