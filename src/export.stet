@@ -1,0 +1,103 @@
+// Reads the analyst's CSV export into a roster.
+import csv
+import time { Date }
+import unicode
+import ./roster { AlreadyCounted, Roster, Span }
+import ./span { Dates, Flaw }
+
+pub data Export { roster: Roster, rejections: List<Rejection> }
+
+// A row that isn't counted. The rest of the file still is.
+pub data Rejection { line: Size, reason: Text }
+
+// The failure for a file that can't be read as an export at all.
+pub data Unreadable { reason: Text }
+
+type BadRow { reason: Text }
+
+// Where each column is in a row, and how many cells a row has.
+type Columns { member: Size, joined: Size, entered: Size, ended: Size, count: Size }
+
+fn find_column(header: [Text], name: Str) -> Size? {
+  headings = header.map(heading => unicode.name_key(heading))
+  if headings.count(heading => heading == name) > 1 {
+    fail Unreadable { reason: "the header has more than one column named {name}" }
+  }
+
+  headings.find_where(heading => heading == name)
+}
+
+fn require_column(header: [Text], name: Str) -> Size {
+  find_column(header, name) else fail Unreadable { reason: "the header has no column named {name}" }
+}
+
+fn Columns.new(header: [Text]) -> Columns {
+  Columns {
+    member: require_column(header, "member"),
+    joined: require_column(header, "joined"),
+    entered: require_column(header, "entered"),
+    ended: require_column(header, "ended"),
+    count: header.size,
+  }
+}
+
+fn read_date(cell: Str, column: Str) -> Date {
+  Date.parse(unicode.trim(cell)) else fail BadRow { reason: "{column} isn't a date as YYYY-MM-DD" }
+}
+
+// Anything else is rejected, so that a mistyped end date can't pass for an active member.
+fn read_end(cell: Str) -> Date? {
+  text = unicode.trim(cell)
+  if text.is_empty() or text.equals_no_case_ascii("active") { return none }
+  ended = Date.parse(text)
+    else fail BadRow { reason: "ended isn't a date as YYYY-MM-DD, \"active\" or empty" }
+  ended
+}
+
+fn Columns.read_span(self, row: [Text], line: Size, as_of: Date) -> Span {
+  if row.size != @count {
+    fail BadRow { reason: "the row has {row.size.with_noun("cell", "cells")}, not {@count}" }
+  }
+
+  member = unicode.trim(row[@member])
+  if member.is_empty() { fail BadRow { reason: "member is empty" } }
+  dates = Dates {
+    joined: read_date(row[@joined], "joined"),
+    entered: read_date(row[@entered], "entered"),
+    ended: read_end(row[@ended]),
+  }
+
+  Span { line, member, dates, stay: dates.stay(as_of) }
+}
+
+// Moves to the next row that has anything in it. A spreadsheet saves a blank row as ",,,".
+fn next_row(edit reader: csv.Reader) -> Bool {
+  loop {
+    has_row = reader.next() catch e { fail Unreadable { reason: e.text() } }
+    if not has_row { return false }
+    if reader.row.any(cell => not cell.is_blank()) { return true }
+  }
+}
+
+// Reads an export that was made on `as_of`. Each row is either counted or rejected.
+pub fn read(bytes: [u8], as_of: Date) -> Export fails Unreadable {
+  text = bytes.utf8() else fail Unreadable { reason: "the export isn't UTF-8 text" }
+  var reader = csv.reader(text, ',')
+  if not next_row(edit reader) { fail Unreadable { reason: "the export is empty" } }
+  columns = Columns.new(reader.row)
+
+  var roster = Roster.new(), rejections = List<Rejection>()
+  while next_row(edit reader) {
+    roster.add(columns.read_span(reader.row, reader.line, as_of)) catch e {
+      reason: Text = match e {
+        BadRow(row) => row.reason
+        Flaw(flaw) => flaw.message
+        AlreadyCounted(earlier) => "it repeats or overlaps the member's span on line {earlier.line}"
+      }
+
+      rejections.push(Rejection { line: reader.line, reason })
+    }
+  }
+
+  Export { roster, rejections }
+}

@@ -1,0 +1,108 @@
+import ./helpers { date }
+import ./span { Stay }
+
+const header = "member,joined,entered,ended\n"
+
+fn read_text(text: Str) -> Export { read(text, date("2026-12-31")) }
+fn stays_in(text: Str) -> List<Stay> { read_text(text).roster.spans.map(span => span.stay) }
+
+test "columns are found by name, in a file as a spreadsheet saves it" {
+  text = "\u{feff}Ended,Name, ENTERED ,member,Joined\r\n"
+    + "2026-01-31,\"Lee, Ann\",2026-01-11,7, 2026-01-01\r\n,,,,\r\n"
+  expect stays_in(text) == [Stay { entry_day: 10, last_day: 30, is_censored: false }]
+  expect read_text(text).rejections.is_empty()
+}
+
+test "a member with no end date is censored, however that's marked" {
+  mark = each("", " ", "active", "Active ")
+  expect stays_in("{header}a,2026-12-01,2026-12-01,{mark}\n")
+    == [Stay { entry_day: 0, last_day: 30, is_censored: true }]
+}
+
+test "a status column has no say in who is censored" {
+  text = "member,joined,entered,ended,status\na,2026-12-01,2026-12-01,,left\n"
+    + "b,2026-12-01,2026-12-01,2026-12-05,active\n"
+  expect stays_in(text).map(stay => stay.is_censored) == [true, false]
+}
+
+test "a bad row is rejected with its line and its reason" {
+  (row, reason) = each(
+    ("b,2026-02-01,2026-01-01,2026-01-31", "the span ends before it starts"),
+    ("b,2026-01-01,2026-02-01,2026-01-31", "the span ends before its entry into the records"),
+    (" a ,2026-01-01,2026-01-01,", "it repeats or overlaps the member's span on line 2"),
+    (",2026-01-01,2026-01-01,", "member is empty"),
+    ("b,2026-02-30,2026-01-01,", "joined isn't a date as YYYY-MM-DD"),
+    ("b,2026-01-01,,", "entered isn't a date as YYYY-MM-DD"),
+    ("b,2026-01-01,2026-01-01,1/2/26", "ended isn't a date as YYYY-MM-DD, \"active\" or empty"),
+    ("b,2026-01-01,2026-01-01", "the row has 3 cells, not 4"),
+    ("b,2026-01-01,2026-01-01,,", "the row has 5 cells, not 4"),
+  )
+  export = read_text("{header}a,2026-01-01,2026-01-01,\n{row}\nc,2026-01-01,2026-01-01,\n")
+  expect export.rejections == [Rejection { line: 3, reason }]
+  expect export.roster.spans.map(span => span.line) == [2, 4]
+}
+
+test "line numbers count blank lines, and line breaks inside a cell" {
+  export = read_text("\n{header}\n\"a\nb\",2026-01-01,2026-01-01,\n,,,\nc,x,x,x\n")
+  expect export.rejections.map(rejection => rejection.line) == [7]
+}
+
+test "a rejected row doesn't keep its correction from being counted" {
+  export = read_text("{header}a,2026-02-01,2026-02-01,2025-03-01\na,2026-02-01,2026-02-01,\n")
+  expect export.roster.spans.map(span => span.line) == [3]
+}
+
+test "a file that isn't an export is refused whole" {
+  expect read_text("") fails Unreadable { reason: "the export is empty" }
+  expect read_text("member,joined,ended\n") fails Unreadable {
+    reason: "the header has no column named entered",
+  }
+
+  expect read_text("member,joined,entered,ended,Ended\n") fails Unreadable {
+    reason: "the header has more than one column named ended",
+  }
+
+  expect read_text("{header}\"a,2026-01-01,2026-01-01,\n") fails Unreadable { .. }
+  expect read([0xff], date("2026-12-31")) fails Unreadable { reason: "the export isn't UTF-8 text" }
+}
+
+// The export is made on the 8th, so the 9th is after it. With so few values, rows often clash.
+type DayOfMonth = Int where 1 <= it <= 9
+data Row { is_ann: Bool, joined: DayOfMonth, entered: DayOfMonth, ended: DayOfMonth? }
+
+fn Row.csv_line(self) -> Text {
+  ended = @ended.map(day => "2026-03-0{day}") else ""
+  "{@is_ann},2026-03-0{@joined},2026-03-0{@entered},{ended}\n"
+}
+
+fn Row.is_member_on(self, day: Int) -> Bool { @joined <= day < (@ended else 99) }
+
+fn Row.clashes_with(self, other: Row) -> Bool {
+  @is_ann == other.is_ann
+    and (@joined == other.joined or @is_member_on(other.joined) or other.is_member_on(@joined))
+}
+
+test "every row is counted or rejected, as in a plain model" (rows: List<Row>) {
+  var counted = List<Row>(), stays = List<Stay>(), rejected_lines = List<Int>()
+  for at, row in rows {
+    last = row.ended else 8
+    if last > 8
+        or last < row.joined
+        or last < row.entered
+        or counted.any(other => row.clashes_with(other)) {
+      rejected_lines.push(at + 2)
+      continue
+    }
+
+    counted.push(row)
+    stays.push(Stay {
+      entry_day: max(row.entered - row.joined, 0),
+      last_day: last - row.joined,
+      is_censored: row.ended is none,
+    })
+  }
+
+  export = read(header + rows.map(row => row.csv_line()).join(""), date("2026-03-08"))
+  expect export.roster.spans.map(span => span.stay) == stays
+  expect export.rejections.map(rejection => Int(rejection.line)) == rejected_lines
+}
