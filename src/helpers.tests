@@ -1,3 +1,4 @@
+import random
 import time { Date }
 import ./span { Stay }
 
@@ -27,4 +28,25 @@ pub fn textbook_log_likelihood(stays: [Stay], shape: F64, scale: F64) -> F64 {
   }
 
   total
+}
+
+// A gym that opened 3,000 days ago and whose records began 1,000 days ago. Members who left before
+// that are missing, as they would be from a real export.
+pub fn simulated_stays(seed: u64, count: Size, shape: F64, scale: F64) -> List<Stay> {
+  var rng = random.new(seed), stays = List<Stay>()
+  while stays.size < count {
+    days_since_joining = rng.below(3000)
+    entry_day = max(days_since_joining - 1000, 0)
+    length = scale * (-(1.0 - rng.float()).ln()).pow(1.0 / shape)
+    if length < F64(entry_day) { continue }
+    stays.push(
+      if length > F64(days_since_joining) {
+        active(entry_day, days_since_joining)
+      } else {
+        left(entry_day, length.round().to_int() else panic("it's at most 3,000"))
+      }
+    )
+  }
+
+  stays
 }

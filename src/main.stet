@@ -3,6 +3,8 @@ import io
 import system
 import time { Date }
 import ./export
+import ./report
+import ./weibull
 
 // Fits a Weibull retention model to a CSV export of membership spans.
 data Options {
@@ -16,6 +18,7 @@ table Outcome   | exit_code: u8 {
   complete      | 0
   rows_rejected | 1
   unreadable    | 2
+  no_fit        | 3
 }
 
 fn warn(message: Str) { Log.line("churn: {system.unquoted_line(message)}") }
@@ -36,6 +39,16 @@ fn run(options: Options) -> Outcome {
   Console.print(
     "Spans as of {options.as_of}: {spans.roster.spans.size} counted, {spans.rejections.size} rejected"
   )
+
+  stays = spans.roster.spans.map(span => span.stay)
+  Console.print("\n{report.counts("All plans", stays)}")
+  fit = weibull.fit(stays) catch e {
+    warn("no fit: {e.message}")
+    return :no_fit
+  }
+
+  Console.print(report.parameters(fit))
+
   if spans.rejections.is_empty() { :complete } else { :rows_rejected }
 }
 

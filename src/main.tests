@@ -12,13 +12,23 @@ const small_export = """
 
   """
 
+const small_report = """
+  Spans as of 2026-12-31: 6 counted, 0 rejected
+
+  All plans: 4 ended, 2 active (censored), 2 entered late
+  Shape        0.670
+  Scale        399.8 days
+  Median stay  231.3 days
+
+  """
+
 fn with_tool(scene: fn()) {
   scenarios.run(main, autostart: false, files: [("spans.csv", small_export)], scene)
 }
 
 test "a file and standard input give the same report" with scenarios {
   with_tool(() => {
-    expected = CommandResult { stdout: "Spans as of 2026-12-31: 6 counted, 0 rejected\n" }
+    expected = CommandResult { stdout: small_report }
     expect run_command("spans.csv --as-of 2026-12-31") == expected
     expect run_command("- --as-of 2026-12-31", input: small_export) == expected
   })
@@ -46,5 +56,17 @@ test "a wrong command line or an unreadable export exits with 2" with scenarios 
     expect run_command("spans.csv").exit_code == 2
     expect run_command("spans.csv --as-of 2026-02-30").exit_code == 2
     expect run_command("--help").stdout.contains("usage")
+  })
+}
+
+test "data that can't be fitted get a reason and no numbers, and exit with 3" with scenarios {
+  with_tool(() => {
+    input = "member,joined,entered,ended\n1,2026-01-01,2026-01-01,\n"
+    expect run_command("- --as-of 2026-12-31", input: input) == CommandResult {
+      exit_code: 3,
+      stdout: "Spans as of 2026-12-31: 1 counted, 0 rejected\n\n"
+        + "All plans: 0 ended, 1 active (censored), 0 entered late\n",
+      stderr: "churn: no fit: no counted span has ended\n",
+    }
   })
 }

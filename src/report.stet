@@ -1,0 +1,30 @@
+// Words the results for the analyst.
+import ./span { Stay }
+import ./weibull { Fit }
+
+pub fn counts(title: Str, stays: [Stay]) -> Text {
+  censored = stays.count(stay => stay.is_censored)
+  late = stays.count(stay => stay.entry_day > 0)
+  "{title}: {stays.size - censored} ended, {censored} active (censored), {late} entered late"
+}
+
+// A poor fit can have a scale with hundreds of digits, or one that would round to zero.
+fn days(log_days: F64) -> Text {
+  exponent = log_days / (10.0).ln()
+  if -1.0 <= exponent < 9.0 { return "{log_days.exp().to_fixed(1)} days" }
+  "10^{exponent.to_fixed(1)} days"
+}
+
+pub fn parameters(fit: Fit) -> Text {
+  """
+    Shape        {fit.log_shape.exp().to_fixed(3)}
+    Scale        {days(fit.log_scale)}
+    Median stay  {days(fit.log_median())}
+    """
+}
+
+test "a number of days is never printed as zero, or as a screenful of digits" {
+  expect days((412.34).ln()) == "412.3 days"
+  expect days(-1000.0) == "10^-434.3 days"
+  expect days(1000.0) == "10^434.3 days"
+}

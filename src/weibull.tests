@@ -1,0 +1,61 @@
+import ./helpers { active, left, simulated_stays, textbook_log_likelihood }
+
+// The 6-MP arm of Freireich's leukemia trial, whose Weibull fit is in many textbooks.
+fn freireich() -> List<Stay> {
+  [6, 6, 6, 7, 10, 13, 16, 22, 23].map(day => left(0, day))
+    + [6, 9, 10, 11, 17, 19, 20, 25, 32, 32, 34, 35].map(day => active(0, day))
+}
+
+test "it matches a published fit of censored data" {
+  model = fit(freireich())
+  expect (model.log_shape.exp() - 1.354).abs() < 0.001
+  expect (model.log_scale.exp() - 33.77).abs() < 0.01
+  expect (model.log_median().exp() - 25.76).abs() < 0.01
+}
+
+test "it recovers the truth from late entries, which a fit that ignores them doesn't" {
+  shape = each(0.6, 1.0, 1.8)
+  stays = simulated_stays(1, 4000, shape, 500.0)
+  model = fit(stays)
+  expect (model.log_shape - shape.ln()).abs() < 0.06
+  expect (model.log_scale - (500.0).ln()).abs() < 0.1
+  expect fit(stays.map(stay => Stay { ..stay, entry_day: 0 })).log_scale - (500.0).ln() > 0.1
+}
+
+test "data with no most likely model are refused" {
+  expect fit([]) fails :no_departures
+  expect fit([active(0, 100), active(5, 900)]) fails :no_departures
+  expect fit([left(10, 10), active(0, 0)]) fails :nobody_watched
+  expect fit([left(0, 100)]) fails :shape_too_large
+  expect fit([left(0, 0), left(0, 0)]) fails :shape_too_large
+  expect fit([left(0, 365), left(30, 365), active(0, 200)]) fails :shape_too_large
+  expect fit([left(100, 101), left(100, 102), active(100, 3000)]) fails :shape_too_small
+}
+
+test "departures a day apart give a very large shape, without overflow" {
+  model = fit([left(0, 3_000_000), left(0, 3_000_001)])
+  expect (model.log_shape.exp() / 7.198e6 - 1.0).abs() < 0.001
+  expect (model.log_median().exp() - 3_000_000.5).abs() < 0.5
+}
+
+type Days = Int where 0 <= it <= 4000
+data Member { entry_day: Days, days_watched: Days, is_censored: Bool }
+
+test "no nearby model is more likely, by the textbook formula" (members: List<Member>) {
+  // Every generated sample has a maximum, thanks to these three.
+  stays = [left(0, 20), left(0, 300), active(0, 8001)] + members.map(member => Stay {
+    entry_day: member.entry_day,
+    last_day: member.entry_day + member.days_watched,
+    is_censored: member.is_censored,
+  })
+
+  model = fit(stays)
+  shape = model.log_shape.exp()
+  scale = model.log_scale.exp()
+  best = textbook_log_likelihood(stays, shape, scale)
+  for shape_step in [0.5, 0.999, 1.0, 1.001, 2.0] {
+    for scale_step in [0.5, 0.999, 1.0, 1.001, 2.0] {
+      expect textbook_log_likelihood(stays, shape * shape_step, scale * scale_step) <= best
+    }
+  }
+}
