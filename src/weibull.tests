@@ -59,3 +59,21 @@ test "no nearby model is more likely, by the textbook formula" (members: List<Me
     }
   }
 }
+
+test "the covariance is the inverse of the negated Hessian" {
+  // The inverse of [[2, -1], [-1, 3]] is [[0.6, 0.2], [0.2, 0.4]].
+  covariance = Covariance.of_hessian([[-2.0, 1.0], [1.0, -3.0]]) else panic("it's a maximum")
+  (gradient, variance) = each(([1.0, 0.0], 0.6), ([0.0, 1.0], 0.4), ([1.0, -2.0], 1.4))
+  expect (covariance.standard_error(gradient).powi(2) - variance).abs() < 1e-12
+}
+
+test "a point that isn't a strict maximum has no covariance" {
+  expect Covariance.of_hessian([[-1.0, 1.0], [1.0, -1.0]]) is none
+  expect Covariance.of_hessian([[-1.0, 0.0], [0.0, each(0.0, 1.0, F64.nan())]]) is none
+}
+
+test "the standard errors match the published ones" {
+  covariance = fit(freireich()).covariance
+  expect (covariance.standard_error([1.0, 0.0]) - 0.278).abs() < 0.001
+  expect (covariance.standard_error([0.0, 1.0]) - 0.273).abs() < 0.001
+}
