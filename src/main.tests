@@ -20,6 +20,12 @@ const small_report = """
   Scale        399.8 days
   Median stay  231.3 days
 
+  Retention of a cohort that joins on 2027-01-01
+  Month  Date        Days  Retained  95% low  95% high
+      1  2027-02-01    31     83.5%    30.1%     97.3%
+      2  2027-03-01    59     75.8%    24.8%     94.6%
+      3  2027-04-01    90     69.2%    21.0%     91.7%
+
   """
 
 fn with_tool(scene: fn()) {
@@ -29,8 +35,8 @@ fn with_tool(scene: fn()) {
 test "a file and standard input give the same report" with scenarios {
   with_tool(() => {
     expected = CommandResult { stdout: small_report }
-    expect run_command("spans.csv --as-of 2026-12-31") == expected
-    expect run_command("- --as-of 2026-12-31", input: small_export) == expected
+    expect run_command("spans.csv --as-of 2026-12-31 --months 3") == expected
+    expect run_command("- --as-of 2026-12-31 --months 3", input: small_export) == expected
   })
 }
 
@@ -55,6 +61,8 @@ test "a wrong command line or an unreadable export exits with 2" with scenarios 
       == CommandResult { exit_code: 2, stderr: "churn: the header has no column named member\n" }
     expect run_command("spans.csv").exit_code == 2
     expect run_command("spans.csv --as-of 2026-02-30").exit_code == 2
+    expect run_command("spans.csv --as-of 2026-12-31 --months 0").exit_code == 2
+    expect run_command("spans.csv --as-of 2026-12-31 --months 99999").exit_code == 2
     expect run_command("--help").stdout.contains("usage")
   })
 }
@@ -68,5 +76,14 @@ test "data that can't be fitted get a reason and no numbers, and exit with 3" wi
         + "All plans: 0 ended, 1 active (censored), 0 entered late\n",
       stderr: "churn: no fit: no counted span has ended\n",
     }
+  })
+}
+
+test "the projection is for a year from next January, unless a cohort is given" with scenarios {
+  with_tool(() => {
+    expect run_command("spans.csv --as-of 2026-12-31").stdout
+      .ends_with("   12  2028-01-01   365     39.0%     7.1%     71.5%\n")
+    expect run_command("spans.csv --as-of 2026-12-31 --cohort 2027-07-15 --months 1").stdout
+      .ends_with("    1  2027-08-15    31     83.5%    30.1%     97.3%\n")
   })
 }

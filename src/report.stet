@@ -1,4 +1,6 @@
 // Words the results for the analyst.
+import unicode
+import ./projection { Projection }
 import ./span { Stay }
 import ./weibull { Fit }
 
@@ -21,6 +23,22 @@ pub fn parameters(fit: Fit) -> Text {
     Scale        {days(fit.log_scale)}
     Median stay  {days(fit.log_median())}
     """
+}
+
+pub fn retention_table(projection: Projection) -> Text {
+  var rows: List<List<Text>> = [["Month", "Date", "Days", "Retained", "95% low", "95% high"]]
+  for month in projection.months {
+    rows.push([
+      "{month.milestone.month}",
+      "{month.milestone.date}",
+      "{month.milestone.days}",
+      "{month.expected}%",
+      "{month.low}%",
+      "{month.high}%",
+    ])
+  }
+
+  unicode.format_table(rows, [:right, :left, :right, :right, :right, :right]).trim_end()
 }
 
 test "a number of days is never printed as zero, or as a screenful of digits" {
