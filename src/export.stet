@@ -16,7 +16,7 @@ pub data Unreadable { reason: Text }
 type BadRow { reason: Text }
 
 // Where each column is in a row, and how many cells a row has.
-type Columns { member: Size, joined: Size, entered: Size, ended: Size, count: Size }
+type Columns { member: Size, joined: Size, entered: Size, ended: Size, plan: Size?, count: Size }
 
 fn find_column(header: [Text], name: Str) -> Size? {
   headings = header.map(heading => unicode.name_key(heading))
@@ -31,12 +31,13 @@ fn require_column(header: [Text], name: Str) -> Size {
   find_column(header, name) else fail Unreadable { reason: "the header has no column named {name}" }
 }
 
-fn Columns.new(header: [Text]) -> Columns {
+fn Columns.new(header: [Text], with_plans: Bool) -> Columns {
   Columns {
     member: require_column(header, "member"),
     joined: require_column(header, "joined"),
     entered: require_column(header, "entered"),
     ended: require_column(header, "ended"),
+    plan: if with_plans { require_column(header, "plan") } else { none },
     count: header.size,
   }
 }
@@ -67,7 +68,8 @@ fn Columns.read_span(self, row: [Text], line: Size, as_of: Date) -> Span {
     ended: read_end(row[@ended]),
   }
 
-  Span { line, member, dates, stay: dates.stay(as_of) }
+  plan = if @plan is some(column) { unicode.trim(row[column]) } else { "" }
+  Span { line, member, plan, dates, stay: dates.stay(as_of) }
 }
 
 // Moves to the next row that has anything in it. A spreadsheet saves a blank row as ",,,".
@@ -79,12 +81,13 @@ fn next_row(edit reader: csv.Reader) -> Bool {
   }
 }
 
-// Reads an export that was made on `as_of`. Each row is either counted or rejected.
-pub fn read(bytes: [u8], as_of: Date) -> Export fails Unreadable {
+// Reads an export that was made on `as_of`. Each row is either counted or rejected. The plan
+// column is only read, and only required, `with_plans`.
+pub fn read(bytes: [u8], as_of: Date, with_plans: Bool = false) -> Export fails Unreadable {
   text = bytes.utf8() else fail Unreadable { reason: "the export isn't UTF-8 text" }
   var reader = csv.reader(text, ',')
   if not next_row(edit reader) { fail Unreadable { reason: "the export is empty" } }
-  columns = Columns.new(reader.row)
+  columns = Columns.new(reader.row, with_plans)
 
   var roster = Roster.new(), rejections = List<Rejection>()
   while next_row(edit reader) {

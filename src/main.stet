@@ -4,6 +4,7 @@ import system
 import time { Date }
 import ./cohort { Cohort, Months }
 import ./export
+import ./groups { Group }
 import ./projection
 import ./report
 import ./weibull
@@ -14,6 +15,7 @@ data Options {
   as_of: Date,  // the day of the export, up to which active members are known to have stayed
   start: Date?,  // the day on which the new cohort joins (default: the next 1 January)
   months: Months = 12,  // how many months ahead to project
+  by_plan: Bool,  // fit a separate shape and scale for each value in the plan column
 }
 
 Options is cli.Cli {
@@ -33,35 +35,47 @@ fn Options.cohort(self) -> Cohort? {
   Cohort.plan(try (@start else cohort.next_january(@as_of)), @months)
 }
 
+fn print_group(group: Group, new_cohort: Cohort) {
+  Console.print("\n{report.counts(group.title, group.stays)}")
+  fit = weibull.fit(group.stays)
+  Console.print(report.parameters(fit))
+  Console.print("\nRetention of a cohort that joins on {new_cohort.start}")
+  Console.print(report.retention_table(projection.project(fit, new_cohort)))
+}
+
 fn run(options: Options, new_cohort: Cohort) -> Outcome {
   bytes = io.reader_or_stdin(options.file.path()).read_all() catch e {
     warn("{e}")
     return :unreadable
   }
 
-  spans = export.read(bytes, options.as_of) catch e {
+  spans = export.read(bytes, options.as_of, with_plans: options.by_plan) catch e {
     warn(e.reason)
     return :unreadable
   }
 
   for rejection in spans.rejections { warn("line {rejection.line} rejected: {rejection.reason}") }
 
-  Console.print(
-    "Spans as of {options.as_of}: {spans.roster.spans.size} counted, {spans.rejections.size} rejected"
-  )
+  counted = spans.roster.spans
+  rejected = spans.rejections.size
+  Console.print("Spans as of {options.as_of}: {counted.size} counted, {rejected} rejected")
 
-  stays = spans.roster.spans.map(span => span.stay)
-  Console.print("\n{report.counts("All plans", stays)}")
-  fit = weibull.fit(stays) catch e {
-    warn("no fit: {e.message}")
-    return :no_fit
+  // With nothing counted there are no plans, and the one empty group says why there's no fit.
+  fitted_groups: List<Group> = if options.by_plan and not counted.is_empty() {
+    groups.by_plan(counted)
+  } else {
+    [groups.all_together(counted)]
   }
 
-  Console.print(report.parameters(fit))
-  Console.print("\nRetention of a cohort that joins on {new_cohort.start}")
-  Console.print(report.retention_table(projection.project(fit, new_cohort)))
+  var outcome: Outcome = if spans.rejections.is_empty() { :complete } else { :rows_rejected }
+  for group in fitted_groups {
+    print_group(group, new_cohort) catch e {
+      warn("{group.title}: no fit: {e.message}")
+      outcome = :no_fit
+    }
+  }
 
-  if spans.rejections.is_empty() { :complete } else { :rows_rejected }
+  outcome
 }
 
 fn main() -> u8 {

@@ -74,7 +74,7 @@ test "data that can't be fitted get a reason and no numbers, and exit with 3" wi
       exit_code: 3,
       stdout: "Spans as of 2026-12-31: 1 counted, 0 rejected\n\n"
         + "All plans: 0 ended, 1 active (censored), 0 entered late\n",
-      stderr: "churn: no fit: no counted span has ended\n",
+      stderr: "churn: All plans: no fit: no counted span has ended\n",
     }
   })
 }
@@ -85,5 +85,43 @@ test "the projection is for a year from next January, unless a cohort is given" 
       .ends_with("   12  2028-01-01   365     39.0%     7.1%     71.5%\n")
     expect run_command("spans.csv --as-of 2026-12-31 --cohort 2027-07-15 --months 1").stdout
       .ends_with("    1  2027-08-15    31     83.5%    30.1%     97.3%\n")
+  })
+}
+
+const plan_header = "member,joined,entered,ended,plan\n"
+
+const annual_rows = """
+  a1,2023-01-01,2025-01-01,2026-01-01,annual
+  a2,2025-01-01,2025-01-01,2026-01-01,annual
+  a3,2024-06-01,2025-01-01,,annual
+
+  """
+
+// The report after its first line, for a file that has only these rows.
+fn report_alone(rows: Str, title: Str) -> Text {
+  stdout = run_command("- --as-of 2026-12-31", input: plan_header + rows).stdout
+  (stdout.cut('\n').1 else panic("a report has several lines")).replace("All plans", title)
+}
+
+test "each plan is fitted as if alone, and one with no fit doesn't stop the rest" with scenarios {
+  with_tool(() => {
+    monthly_rows = small_export.lines()[1..].map(row => "{row},monthly\n").join("")
+    input = plan_header + "t1,2026-12-01,2026-12-01,,trial\n" + monthly_rows + annual_rows
+    expect run_command("- --as-of 2026-12-31 --by-plan", input: input) == CommandResult {
+      exit_code: 3,
+      stdout: "Spans as of 2026-12-31: 10 counted, 0 rejected\n\n"
+        + "Plan trial: 0 ended, 1 active (censored), 0 entered late\n"
+        + report_alone(monthly_rows, "Plan monthly")
+        + report_alone(annual_rows, "Plan annual"),
+      stderr: "churn: Plan trial: no fit: no counted span has ended\n",
+    }
+  })
+}
+
+test "--by-plan needs a plan column, and some spans" with scenarios {
+  with_tool(() => {
+    expect run_command("spans.csv --as-of 2026-12-31 --by-plan")
+      == CommandResult { exit_code: 2, stderr: "churn: the header has no column named plan\n" }
+    expect run_command("- --as-of 2026-12-31 --by-plan", input: plan_header).exit_code == 3
   })
 }

@@ -3,7 +3,7 @@ import time { Date }
 import ./span { Dates, Stay }
 
 // A row of the export whose dates are in order.
-pub data Span { line: Size, member: Text, dates: Dates, stay: Stay }
+pub data Span { line: Size, member: Text, plan: Text, dates: Dates, stay: Stay }
 
 // The failure for a span that repeats or overlaps the one on `line`.
 pub data AlreadyCounted { line: Size }

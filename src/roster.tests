@@ -2,7 +2,7 @@ import ./helpers { date }
 
 fn span_on(line: Size, member: Str, joined: Str, ended: Str) -> Span {
   dates = Dates { joined: date(joined), entered: date(joined), ended: Date.parse(ended) }
-  Span { line, member, dates, stay: dates.stay(date("2026-12-31")) }
+  Span { line, member, plan: "", dates, stay: dates.stay(date("2026-12-31")) }
 }
 
 fn roster_with_ann() -> Roster {

@@ -1,0 +1,19 @@
+import ./export
+import ./helpers { active, date }
+
+test "each span goes to its own plan, and one with no plan isn't lost" {
+  text = """
+    member,plan,joined,entered,ended
+    1,Monthly,2026-12-30,2026-12-30,
+    2,,2026-12-29,2026-12-29,
+    3,annual\u{1b},2026-12-28,2026-12-28,
+    4, MONTHLY ,2026-12-27,2026-12-27,
+    1,annual,2026-12-30,2026-12-30,
+    """
+  spans = export.read(text, date("2026-12-31"), with_plans: true).roster.spans
+  expect by_plan(spans) == [
+    Group { title: "Plan Monthly", stays: [active(0, 1), active(0, 4)] },
+    Group { title: "No plan", stays: [active(0, 2)] },
+    Group { title: "Plan annual\u{fffd}", stays: [active(0, 3)] },
+  ]
+}
