@@ -1,0 +1,23 @@
+#!/bin/sh
+# Runs $PROGRAM on a chain's worth of spans, and on the longest projection that the calendar allows.
+set -eu
+
+# Each of 200,000 members is in the export twice.
+awk 'BEGIN {
+  print "member,plan,joined,entered,ended"
+  for (pass = 0; pass < 2; pass++) for (i = 0; i < 200000; i++) {
+    joined = sprintf("%d-%02d-%02d", 2020 + i % 5, 1 + i % 12, 1 + i % 28)
+    ended = i % 3 ? sprintf("%d-%02d-%02d", 2025 + i % 2, 1 + i % 11, 1 + i % 27) : "active"
+    print i ",plan" i % 7 "," joined ",2023-01-01," ended
+  }
+}' > spans.csv
+
+code=0
+"$PROGRAM" spans.csv --as-of 2026-12-31 --by-plan > out 2> err || code=$?
+test "$code" = 1
+grep -F '200000 counted, 200000 rejected' out
+test "$(grep -c '^Median stay' out)" = 7
+test "$(grep -c 'rejected: it repeats or overlaps' err)" = 200000
+
+head -n 1000 spans.csv | "$PROGRAM" - --as-of 2026-12-31 --months 95675 > out
+tail -n 1 out | grep -F '95675  9999-12-01'
