@@ -18,7 +18,7 @@ pub table NoFit   | message: Str {
   no_departures   | "no counted span has ended"
   nobody_watched  | "every span ends on the day that it enters the records"
   shape_too_large | "the departures are all bunched at the longest stay, so the shape has no estimate"
-  shape_too_small | "departures fall off faster than any Weibull curve after such late entries"
+  shape_too_small | "nobody was watched from joining, and churn falls faster than any shape allows"
   flat_maximum    | "the likelihood is too flat at its maximum to give an interval"
 }
 

@@ -32,6 +32,10 @@ test "data with no most likely model are refused" {
   expect fit([left(100, 101), left(100, 102), active(100, 3000)]) fails :shape_too_small
 }
 
+test "a maximum that's lost in rounding is refused, and gets no interval" {
+  expect fit([left(1_000_000, 1_000_000), left(1_000_000, 1_000_001)]) fails :flat_maximum
+}
+
 test "departures a day apart give a very large shape, without overflow" {
   model = fit([left(0, 3_000_000), left(0, 3_000_001)])
   expect (model.log_shape.exp() / 7.198e6 - 1.0).abs() < 0.001
