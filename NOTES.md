@@ -15,6 +15,8 @@
 - **What about a member who leaves on the day they join?** The span is valid and lasts 0 days, where
   a Weibull density is zero or infinite. The likelihood alone places that departure at half a day.
 - **Do plans with separate shapes share a scale?** Here each plan gets its own shape and scale.
+- **Must the interval never rise too?** Here it only has to stay between zero and one. Each month's
+  is the one that the inverse Hessian gives, so where the data say little, an end of it may rise.
 
 ## Rules that must always hold
 1. A span that ends before it starts, or before it entered the records, is rejected with its line
@@ -26,3 +28,16 @@
    such fit, I'm told so and get no numbers.
 6. Projected retention never rises from one month to the next.
 7. Retention and its interval stay between zero and one.
+
+## Other rules
+- A member who entered the records before joining is watched from the join date.
+- A row is also rejected if it has no member id, a date that can't be read, a join or entry date after
+  the export, or a different number of cells from the header. Broken quoting refuses the whole file.
+- Blank rows are skipped, and spaces around a cell are ignored.
+- Column names and plan names ignore case, but member ids don't.
+- Plans are printed in the order in which they first appear. Spans with an empty plan are fitted
+  together, as "No plan".
+- If a month lacks the cohort's day, its last day is used. A projection can't run past the year 9999.
+- The 95% interval is symmetric in the log of the cumulative hazard.
+- If the likelihood has no maximum at a shape between 0.001 and a billion, there's no fit.
+- A scale or median under 0.1 days, or of a billion or more, is printed as a power of ten.
