@@ -52,6 +52,12 @@ test "a rejected row doesn't keep its correction from being counted" {
   expect export.roster.spans.map(span => span.line) == [3]
 }
 
+test "member ids that differ only in case are two members" {
+  export = read_text("{header}a1,2026-01-01,2026-01-01,\nA1,2026-01-01,2026-01-01,\n")
+  expect export.roster.spans.map(span => span.member) == ["a1", "A1"]
+  expect export.rejections.is_empty()
+}
+
 test "a file that isn't an export is refused whole" {
   expect read_text("") fails Unreadable { reason: "the export is empty" }
   expect read_text("member,joined,ended\n") fails Unreadable {

@@ -79,6 +79,19 @@ test "data that can't be fitted get a reason and no numbers, and exit with 3" wi
   })
 }
 
+test "no fit exits with 3 even if rows were rejected, and both are reported" with scenarios {
+  with_tool(() => {
+    input = "member,joined,entered,ended\n1,2026-01-01,2026-01-02,\n2,2026-01-01,2026-01-01,soon\n"
+    expect run_command("- --as-of 2026-12-31", input: input) == CommandResult {
+      exit_code: 3,
+      stdout: "Spans as of 2026-12-31: 1 counted, 1 rejected\n\n"
+        + "All plans: 0 ended, 1 active (censored), 1 entered late\n",
+      stderr: "churn: line 3 rejected: ended isn't a date as YYYY-MM-DD, \"active\" or empty\n"
+        + "churn: All plans: no fit: no counted span has ended\n",
+    }
+  })
+}
+
 test "the projection is for a year from next January, unless a cohort is given" with scenarios {
   with_tool(() => {
     expect run_command("spans.csv --as-of 2026-12-31").stdout

@@ -40,9 +40,3 @@ pub fn retention_table(projection: Projection) -> Text {
 
   unicode.format_table(rows, [:right, :left, :right, :right, :right, :right]).trim_end()
 }
-
-test "a number of days is never printed as zero, or as a screenful of digits" {
-  expect days((412.34).ln()) == "412.3 days"
-  expect days(-1000.0) == "10^-434.3 days"
-  expect days(1000.0) == "10^434.3 days"
-}

@@ -36,6 +36,6 @@ test "a member may rejoin on the day they left, and spans may come in any order"
 
 test "two members with the same dates are both counted" {
   var roster = roster_with_ann()
-  roster.add(span_on(3, "bo", "2025-03-01", "2025-06-01"))
+  roster.add(span_on(3, each("bo", "Ann"), "2025-03-01", "2025-06-01"))
   expect roster.spans.size == 2
 }
