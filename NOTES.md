@@ -39,5 +39,6 @@
   together, as "No plan".
 - If a month lacks the cohort's day, its last day is used. A projection can't run past the year 9999.
 - The 95% interval is symmetric in the log of the cumulative hazard.
-- If the likelihood has no maximum at a shape between 0.001 and a billion, there's no fit.
+- If the likelihood has no maximum at a shape between 0.001 and a billion, there's no fit. Nor is
+  there one if it's so flat that rounding could move the best shape by 0.1%.
 - A scale or median under 0.1 days, or of a billion or more, is printed as a power of ten.

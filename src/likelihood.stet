@@ -21,6 +21,7 @@ pub type Likelihood {
   log_unit: F64,
   departures: F64,
   log_departure_sum: F64,
+  log_departure_magnitude: F64,  // the same sum without its signs
   exposures: List<Exposure>,
 }
 
@@ -29,22 +30,29 @@ fn exit_time(stay: Stay) -> F64 {
   if stay.last_day == 0 and not stay.is_censored { 0.5 } else { F64(stay.last_day) }
 }
 
+// ln(a / b). Dividing first would lose most of its digits when the two are close.
+fn log_ratio(a: F64, b: F64) -> F64 {
+  if a < b { -((b - a) / a).log1p() } else { ((a - b) / b).log1p() }
+}
+
 // Returns none if no member was watched for any length of time.
 pub fn Likelihood.of_stays(stays: [Stay]) -> Likelihood? {
   watched = stays.filter(stay => exit_time(stay) > F64(stay.entry_day))
   unit = exit_time(try watched.max_by(stay => exit_time(stay)))
-  departed = stays.filter(stay => not stay.is_censored)
+  log_departures =
+    stays.filter_map(stay => if stay.is_censored { none } else { log_ratio(exit_time(stay), unit) })
 
   Likelihood {
     log_unit: unit.ln(),
-    departures: F64(departed.size),
-    log_departure_sum: departed.sum(stay => (exit_time(stay) / unit).ln()),
+    departures: F64(log_departures.size),
+    log_departure_sum: log_departures.sum(),
+    log_departure_magnitude: log_departures.sum(log_time => log_time.abs()),
     exposures: watched.map(stay => Exposure {
-      log_end: (exit_time(stay) / unit).ln(),
+      log_end: log_ratio(exit_time(stay), unit),
       log_start_over_end: if stay.entry_day == 0 {
         none
       } else {
-        (F64(stay.entry_day) / exit_time(stay)).ln()
+        log_ratio(F64(stay.entry_day), exit_time(stay))
       },
     }),
   }
@@ -55,8 +63,8 @@ fn Likelihood.total_exposure<T: Elementary>(self, shape: T) -> T {
   var total: T = 0.0
   for exposure in @exposures {
     from_joining = (shape * exposure.log_end).exp()
-    total += if exposure.log_start_over_end is some(log_ratio) {
-      -from_joining * (shape * log_ratio).expm1()
+    total += if exposure.log_start_over_end is some(log_fraction) {
+      -from_joining * (shape * log_fraction).expm1()
     } else {
       from_joining
     }
@@ -83,4 +91,12 @@ pub fn Likelihood.best_log_scale(self, log_shape: F64) -> F64 {
 pub fn Likelihood.profile<T: Elementary>(self, log_shape: T) -> T {
   shape = log_shape.exp()
   @departures * (log_shape - @total_exposure(shape).ln()) + shape * @log_departure_sum
+}
+
+// A generous estimate of the rounding error in the profile's slope. Near a maximum, that slope is a
+// difference of sums of about this magnitude, and each term that's added may round once more.
+pub fn Likelihood.slope_noise(self, log_shape: F64) -> F64 {
+  magnitude = @departures + log_shape.exp() * @log_departure_magnitude
+  roundings = F64(@exposures.size) + @departures + 8.0  // The 8 is for those within a term.
+  4.0 * F64.epsilon() * roundings * magnitude
 }

@@ -19,7 +19,7 @@ pub table NoFit   | message: Str {
   nobody_watched  | "every span ends on the day that it enters the records"
   shape_too_large | "the departures are all bunched at the longest stay, so the shape has no estimate"
   shape_too_small | "nobody was watched from joining, and churn falls faster than any shape allows"
-  flat_maximum    | "the likelihood is too flat at its maximum to give an interval"
+  flat_maximum    | "the likelihood is too flat for a maximum to be found"
 }
 
 // If the likelihood is still rising at either of these shapes, it's taken to have no maximum.
@@ -27,23 +27,42 @@ const smallest_shape = 0.001
 const largest_shape = 1e9
 const log_shape_tolerance = 1e-11
 
+// How far from a fitted log shape the likelihood has to be clearly sloping up to it.
+const log_shape_bracket = 0.001
+
 // The log hazard is linear in the shape and one other parameter, so the profile likelihood is
 // concave in the shape. Its slope changes sign at most once, and bisection can't miss the maximum.
 fn best_log_shape(likelihood: Likelihood) -> F64 {
   var low = smallest_shape.ln(), high = largest_shape.ln()
-  if not is_rising(likelihood, low) { fail NoFit.shape_too_small }
-  if is_rising(likelihood, high) { fail NoFit.shape_too_large }
+  if is_clearly_falling(likelihood, low) { fail NoFit.shape_too_small }
+  if is_clearly_rising(likelihood, high) { fail NoFit.shape_too_large }
 
   while high - low > log_shape_tolerance {
     middle = (low + high) / 2.0
-    if is_rising(likelihood, middle) { low = middle } else { high = middle }
+    if slope(likelihood, middle) > 0.0 { low = middle } else { high = middle }
   }
 
-  (low + high) / 2.0
+  // Where the likelihood is almost level, rounding alone can change the slope's sign.
+  found = (low + high) / 2.0
+  if not is_clear_maximum(likelihood, found) { fail NoFit.flat_maximum }
+  found
 }
 
-fn is_rising(likelihood: Likelihood, log_shape: F64) -> Bool {
-  dual.derivative(x => likelihood.profile(x), log_shape) > 0.0
+fn is_clear_maximum(likelihood: Likelihood, log_shape: F64) -> Bool {
+  is_clearly_rising(likelihood, log_shape - log_shape_bracket)
+    and is_clearly_falling(likelihood, log_shape + log_shape_bracket)
+}
+
+fn is_clearly_rising(likelihood: Likelihood, log_shape: F64) -> Bool {
+  slope(likelihood, log_shape) > likelihood.slope_noise(log_shape)
+}
+
+fn is_clearly_falling(likelihood: Likelihood, log_shape: F64) -> Bool {
+  slope(likelihood, log_shape) < -likelihood.slope_noise(log_shape)
+}
+
+fn slope(likelihood: Likelihood, log_shape: F64) -> F64 {
+  dual.derivative(x => likelihood.profile(x), log_shape)
 }
 
 // Inverts the negated Hessian of the log-likelihood. Returns none unless that's positive definite.

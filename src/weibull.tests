@@ -33,7 +33,27 @@ test "data with no most likely model are refused" {
 }
 
 test "a maximum that's lost in rounding is refused, and gets no interval" {
-  expect fit([left(1_000_000, 1_000_000), left(1_000_000, 1_000_001)]) fails :flat_maximum
+  day = each(240_000, 1_000_000, 3_000_000)
+  expect fit([left(day, day), left(day, day + 1)]) fails :flat_maximum
+}
+
+// The likelihood of these rises all the way to a shape of 0, but more gently the later the day is.
+test "departures at both ends of the one day that was watched never get a fit" {
+  copies = each(1, 3, 50)
+  var day = 1
+  while day < 3_650_000 {
+    stays = List.filled(copies, left(day, day)) + List.filled(copies, left(day, day + 1))
+    expect fit(stays) fails _
+    day += 1 + day / 50
+  }
+}
+
+// With two departures at its end for one at its start, the day has a maximum. For a late day,
+// shape / day there tends to the x for which 1 / (1 - e^-x) - 1 / x is 2 / 3.
+test "a maximum within the one day that was watched is found, however late that day is" {
+  day = each(10_000, 240_000, 1_000_000, 3_000_000)
+  model = fit([left(day, day), left(day, day + 1), left(day, day + 1)])
+  expect (model.log_shape.exp() / F64(day) - 2.149).abs() < 0.001
 }
 
 test "departures a day apart give a very large shape, without overflow" {
