@@ -89,7 +89,7 @@ pub fn read(bytes: [u8], as_of: Date, with_plans: Bool = false) -> Export fails 
   if not next_row(edit reader) { fail Unreadable { reason: "the export is empty" } }
   columns = Columns.new(reader.row, with_plans)
 
-  var roster = Roster.new(), rejections = List<Rejection>()
+  var roster = Roster.new(as_of), rejections = List<Rejection>()
   while next_row(edit reader) {
     roster.add(columns.read_span(reader.row, reader.line, as_of)) catch e {
       reason: Text = match e {

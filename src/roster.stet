@@ -9,9 +9,13 @@ pub data Span { line: Size, member: Text, plan: Text, dates: Dates, stay: Stay }
 pub data AlreadyCounted { line: Size }
 
 pub type Roster {
+  pub readonly as_of: Date,  // the day of the export
   pub readonly spans: List<Span> = [],
   positions: Map<Text, List<Size>> = Map(),  // where each member's spans are in `spans`
 }
+  // Each span's days, and whether it's censored, come from its own dates.
+  claim every span in @spans { span.is_measured(@as_of) }
+
   // No two spans of a member begin on the same date, or share any time.
   claim every later in 0..@spans.size {
     every earlier in 0..later { not is_counted_twice(@spans[earlier], @spans[later]) }
@@ -20,6 +24,10 @@ pub type Roster {
   claim every member, own in @positions {
     every at in own { at < @spans.size and @spans[at].member == member }
   }
+
+pub spec fn Span.is_measured(self, as_of: Date) -> Bool {
+  @dates.are_in_order(as_of) and @dates.comes_to(@stay, as_of)
+}
 
 // The member is in the gym from the join date up to, but not including, the end date.
 spec fn covers(dates: Dates, day: Date) -> Bool {
@@ -46,9 +54,11 @@ fn follows(first: Dates, second: Dates) -> Bool {
   first.joined < second.joined and first.ended is some(ended) and ended <= second.joined
 }
 
-pub fn Roster.new() -> Roster { Roster {} }
+pub fn Roster.new(as_of: Date) -> Roster { Roster { as_of } }
 
 pub fn Roster.add(edit self, take span: Span) fails AlreadyCounted {
+  proved require span.is_measured(@as_of)
+
   // A span is refused only if it would be counted twice, and otherwise it's added once.
   claim fails == any counted in old @spans { is_counted_twice(counted, old span) }
   claim @spans == if succeeds { old @spans + [old span] } else { old @spans }

@@ -6,7 +6,7 @@ fn span_on(line: Size, member: Str, joined: Str, ended: Str) -> Span {
 }
 
 fn roster_with_ann() -> Roster {
-  var roster = Roster.new()
+  var roster = Roster.new(date("2026-12-31"))
   roster.add(span_on(2, "ann", "2025-03-01", "2025-06-01"))
   roster
 }

@@ -23,21 +23,24 @@ pub data Stay {
   is_censored: Bool,
 } where 0 <= entry_day <= last_day
 
+// Whether `stay` is what these dates come to, in an export that was made on `as_of`.
+pub spec fn Dates.comes_to(self, stay: Stay, as_of: Date) -> Bool {
+  stay.is_censored == (@ended is none)
+    and stay.last_day == (@ended else as_of).day_number() - @joined.day_number()
+    and stay.entry_day == max(@entered.day_number() - @joined.day_number(), 0)
+}
+
+// The span ends no earlier than its start and its entry, and none of its dates is after the export.
+pub spec fn Dates.are_in_order(self, as_of: Date) -> Bool {
+  @joined <= (@ended else as_of)
+    and @entered <= (@ended else as_of)
+    and (@ended else as_of) <= as_of
+}
+
 // Measures the span in an export that was made on `as_of`.
 pub fn Dates.stay(self, as_of: Date) -> Stay fails Flaw {
-  // A span is accepted exactly when its dates are in order, and none is after the export.
-  claim succeeds
-    == (@joined <= (@ended else as_of)
-      and @entered <= (@ended else as_of)
-      and (@ended else as_of) <= as_of)
-  claim if succeeds { result.is_censored == (@ended is none) }
-  claim if succeeds {
-    result.last_day == (@ended else as_of).day_number() - @joined.day_number()
-  }
-
-  claim if succeeds {
-    result.entry_day == max(@entered.day_number() - @joined.day_number(), 0)
-  }
+  claim succeeds == @are_in_order(as_of)
+  claim if succeeds { @comes_to(result, as_of) }
 
   // Nobody is credited with time before the records knew of them, or after the export.
   claim if succeeds {
