@@ -16,13 +16,44 @@ fn plan_title(plan: Str) -> Text {
   if plan.is_empty() { "No plan" } else { "Plan {printf.replace_control_chars(plan)}" }
 }
 
-// Names that differ only in case are one plan. Plans come in the order in which they first appear.
+// Names that differ only in case are one plan.
+spec fn is_in_plan(span: Span, plan: Str) -> Bool {
+  unicode.name_key(span.plan) == unicode.name_key(plan)
+}
+
+// Each plan once, as it's first spelled, in the order in which they first appear.
+spec fn plans(spans: [Span]) -> List<Text> {
+  last = spans.last() else return []
+  earlier = plans(spans[..spans.size - 1])
+  if any plan in earlier { is_in_plan(last, plan) } { earlier } else { earlier + [last.plan] }
+}
+
+spec fn stays_in_plan(spans: [Span], plan: Str) -> List<Stay> {
+  spans.filter(span => is_in_plan(span, plan)).map(span => span.stay)
+}
+
 pub fn by_plan(spans: [Span]) -> List<Group> {
-  // Between them, the plans have exactly as many stays as were counted.
+  // Each plan has one group, under its own name, with the stays of its own spans and no others.
+  claim result.size == plans(spans).size and every at, plan in plans(spans) {
+    result[at].title == plan_title(plan) and result[at].stays == stays_in_plan(spans, plan)
+  }
+
+  // No span is left out, and none is in two groups.
+  claim every span in spans { plans(spans).count(plan => is_in_plan(span, plan)) == 1 }
   claim result.sum(group => group.stays.size) == spans.size
 
   var groups = List<Group>(), positions = Map<Text, Size>()
-  for span in spans {
+  for done, span in spans {
+    spec names = plans(spans[..done])
+
+    invariant groups.size == names.size
+    invariant groups.sum(group => group.stays.size) == done
+    invariant every at, plan in names { positions.get(unicode.name_key(plan)) == at }
+    invariant every key, at in positions { at < names.size and unicode.name_key(names[at]) == key }
+    invariant every earlier in spans[..done] { positions.has(unicode.name_key(earlier.plan)) }
+    invariant every at, plan in names { groups[at].title == plan_title(plan) }
+    invariant every at, plan in names { groups[at].stays == stays_in_plan(spans[..done], plan) }
+
     at = positions.get_or_insert(unicode.name_key(span.plan), groups.size)
     if at == groups.size {
       groups.push(Group { title: plan_title(span.plan), stays: [] })
