@@ -1,8 +1,8 @@
 // Reads the analyst's CSV export into a roster.
-import csv
 import time { Date }
 import unicode
 import ./roster { AlreadyCounted, Roster, Span }
+import ./rows
 import ./span { Dates, Flaw }
 
 pub data Export { roster: Roster, rejections: List<Rejection> }
@@ -72,26 +72,21 @@ fn Columns.read_span(self, row: [Text], line: Size, as_of: Date) -> Span {
   Span { line, member, plan, dates, stay: dates.stay(as_of) }
 }
 
-// Moves to the next row that has anything in it. A spreadsheet saves a blank row as ",,,".
-fn next_row(edit reader: csv.Reader) -> Bool {
-  loop {
-    has_row = reader.next() catch e { fail Unreadable { reason: e.text() } }
-    if not has_row { return false }
-    if reader.row.any(cell => not cell.is_blank()) { return true }
-  }
+fn next_row(edit reader: rows.Reader) -> Bool {
+  reader.next() catch e { fail Unreadable { reason: e.text() } }
 }
 
 // Reads an export that was made on `as_of`. Each row is either counted or rejected. The plan
 // column is only read, and only required, `with_plans`.
 pub fn read(bytes: [u8], as_of: Date, with_plans: Bool = false) -> Export fails Unreadable {
   text = bytes.utf8() else fail Unreadable { reason: "the export isn't UTF-8 text" }
-  var reader = csv.reader(text, ',')
+  var reader = rows.Reader.new(text)
   if not next_row(edit reader) { fail Unreadable { reason: "the export is empty" } }
-  columns = Columns.new(reader.row, with_plans)
+  columns = Columns.new(reader.cells(), with_plans)
 
   var roster = Roster.new(as_of), rejections = List<Rejection>()
   while next_row(edit reader) {
-    roster.add(columns.read_span(reader.row, reader.line, as_of)) catch e {
+    roster.add(columns.read_span(reader.cells(), reader.line, as_of)) catch e {
       reason: Text = match e {
         BadRow(row) => row.reason
         Flaw(flaw) => flaw.message
