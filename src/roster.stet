@@ -35,11 +35,12 @@ spec fn covers(dates: Dates, day: Date) -> Bool {
 }
 
 // If two spans share any day, then they share the later of their join dates.
+pub spec fn overlap(a: Dates, b: Dates) -> Bool {
+  a.joined == b.joined or covers(a, b.joined) or covers(b, a.joined)
+}
+
 spec fn is_counted_twice(a: Span, b: Span) -> Bool {
-  a.member == b.member
-    and (a.dates.joined == b.dates.joined
-      or covers(a.dates, b.dates.joined)
-      or covers(b.dates, a.dates.joined))
+  a.member == b.member and overlap(a.dates, b.dates)
 }
 
 // Whatever the day, a roster has a member in the gym at most once.

@@ -4,6 +4,8 @@ import system
 
 pub spec data Row { line: Int, cells: List<List<u8>> }
 
+pub spec fn as_bytes(cells: [Text]) -> List<List<u8>> { cells.map(cell => cell.bytes) }
+
 spec fn line_breaks(cells: [List<u8>]) -> Int {
   cells.sum(cell => cell.count(byte => byte == '\n'))
 }
@@ -64,9 +66,7 @@ pub spec fn Reader.can_finish(self) -> Bool {
   not @records.has_failed() and is_well_formed(@records.remaining())
 }
 
-pub spec fn Reader.current(self) -> Row {
-  Row { line: @line, cells: @records.row.map(cell => cell.bytes) }
-}
+pub spec fn Reader.current(self) -> Row { Row { line: @line, cells: as_bytes(@records.row) } }
 
 pub fn Reader.cells(self) -> [Text] { @records.row }
 
@@ -84,7 +84,7 @@ pub fn Reader.next(edit self) -> Bool fails csv.ParseError {
 
     spec text = @records.remaining()
     if not @records.next() { return false }
-    prove @records.row.map(cell => cell.bytes) == csv.cells_of(text, ',')
+    prove as_bytes(@records.row) == csv.cells_of(text, ',')
     @line = @next_line
     @next_line += 1 + @records.row.sum(cell => cell.bytes.count(byte => byte == '\n'))
     prove @next_line == @line + 1 + line_breaks(csv.cells_of(text, ','))
