@@ -20,8 +20,11 @@ pub type Columns {
   claim @member < @count and @joined < @count and @entered < @count and @ended < @count
   claim if @plan is some(column) { column < @count }
 
+// Every cell of a real file is text, and within the limit on its size.
 spec fn is_headed(heading: [u8], name: Str) -> Bool {
-  heading.utf8() is some(text) and unicode.name_key(text) == name
+  heading.size <= Size.max_items()
+    and heading.utf8() is some(text)
+    and unicode.name_key(text) == name
 }
 
 spec fn is_only_column(header: [List<u8>], column: Int, name: Str) -> Bool {
@@ -55,7 +58,11 @@ pub spec fn Columns.match_header(self, header: [List<u8>], with_plans: Bool) -> 
 }
 
 spec fn trimmed(cell: [u8]) -> [u8] {
-  if cell.utf8() is some(text) { unicode.trim(text).bytes } else { cell }
+  if cell.size <= Size.max_items() and cell.utf8() is some(text) {
+    unicode.trim(text).bytes
+  } else {
+    cell
+  }
 }
 
 spec fn has_no_end_date(cell: [u8]) -> Bool {

@@ -74,23 +74,23 @@ test "a file that isn't an export is refused whole" {
 
 // The export is made on the 8th, so the 9th is after it. With so few values, rows often clash.
 type DayOfMonth = Int where 1 <= it <= 9
-data Row { is_ann: Bool, joined: DayOfMonth, entered: DayOfMonth, ended: DayOfMonth? }
+data Membership { is_ann: Bool, joined: DayOfMonth, entered: DayOfMonth, ended: DayOfMonth? }
 
-fn Row.csv_line(self) -> Text {
+fn Membership.csv_line(self) -> Text {
   ended = @ended.map(day => "2026-03-0{day}") else ""
   "{@is_ann},2026-03-0{@joined},2026-03-0{@entered},{ended}\n"
 }
 
-fn Row.is_member_on(self, day: Int) -> Bool { @joined <= day < (@ended else 99) }
+fn Membership.is_member_on(self, day: Int) -> Bool { @joined <= day < (@ended else 99) }
 
-fn Row.clashes_with(self, other: Row) -> Bool {
+fn Membership.clashes_with(self, other: Membership) -> Bool {
   @is_ann == other.is_ann
     and (@joined == other.joined or @is_member_on(other.joined) or other.is_member_on(@joined))
 }
 
-test "every row is counted or rejected, as in a plain model" (rows: List<Row>) {
-  var counted = List<Row>(), stays = List<Stay>(), rejected_lines = List<Int>()
-  for at, row in rows {
+test "every row is counted or rejected, as in a plain model" (memberships: List<Membership>) {
+  var counted = List<Membership>(), stays = List<Stay>(), rejected_lines = List<Int>()
+  for at, row in memberships {
     last = row.ended else 8
     if last > 8
         or last < row.joined
@@ -108,7 +108,7 @@ test "every row is counted or rejected, as in a plain model" (rows: List<Row>) {
     })
   }
 
-  export = read(header + rows.map(row => row.csv_line()).join(""), date("2026-03-08"))
+  export = read(header + memberships.map(row => row.csv_line()).join(""), date("2026-03-08"))
   expect export.roster.spans.map(span => span.stay) == stays
   expect export.rejections.map(rejection => Int(rejection.line)) == rejected_lines
 }

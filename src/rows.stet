@@ -51,6 +51,7 @@ pub spec fn of_file(bytes: [u8]) -> List<Row> { rows_from(csv.without_bom(bytes,
 // The csv reader has a line number too, but nothing is proved of that one.
 pub type Reader { records: csv.Reader, pub readonly line: Size = 0, next_line: Size = 1 }
   claim @records.is_exact() and @records.separator_byte() == ','
+  claim @line < @next_line
   claim @records.names.is_empty() and @records.max_cells == system.no_limit
 
 pub fn Reader.new(text: Str) -> Reader {
@@ -74,9 +75,11 @@ pub fn Reader.cells(self) -> [Text] { @records.row }
 pub fn Reader.next(edit self) -> Bool fails csv.ParseError {
   claim if succeeds and result { (old self).remaining() == [@current()] + @remaining() }
   claim if succeeds and not result { (old self).remaining().is_empty() }
+  claim if succeeds and result { @line > old @line }
   claim if (old self).can_finish() { succeeds and @can_finish() }
 
   loop {
+    invariant old @line <= @line < @next_line
     invariant if (old self).can_finish() { @can_finish() }
     invariant @records.names.is_empty() and @records.max_cells == system.no_limit
     invariant @remaining() == (old self).remaining()
