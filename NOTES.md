@@ -41,4 +41,5 @@
 - The 95% interval is symmetric in the log of the cumulative hazard.
 - If the likelihood has no maximum at a shape between 0.001 and a billion, there's no fit. Nor is
   there one if it's so flat that rounding could move the best shape by 0.1%.
+- If rounding ever made a projection break rule 6 or 7, that group would be reported as having no fit.
 - A scale or median under 0.1 days, or of a billion or more, is printed as a power of ten.

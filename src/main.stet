@@ -38,9 +38,10 @@ fn Options.cohort(self) -> Cohort? {
 fn print_group(group: Group, new_cohort: Cohort) {
   Console.print("\n{report.counts(group.title, group.stays)}")
   fit = weibull.fit(group.stays)
+  retention = projection.project(fit, new_cohort)  // If this fails, no number is printed.
   Console.print(report.parameters(fit))
   Console.print("\nRetention of a cohort that joins on {new_cohort.start}")
-  Console.print(report.retention_table(projection.project(fit, new_cohort)))
+  Console.print(report.retention_table(retention))
 }
 
 fn run(options: Options, new_cohort: Cohort) -> Outcome {

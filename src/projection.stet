@@ -1,7 +1,7 @@
 // Projects a new cohort's retention from a fit.
 import extra/dual { Dual }
 import ./cohort { Cohort, Milestone }
-import ./weibull { Fit }
+import ./weibull { Fit, NoFit }
 
 type Tenths = Decimal(1)
 pub type Percent = Tenths where 0 <= it <= 100
@@ -17,25 +17,42 @@ pub data Projection { months: List<Retention> }
 // 95% of a normal distribution is within this many standard deviations of its mean.
 const normal_95 = 1.959963984540054
 
-fn percent_remaining(log_hazard: F64) -> Percent {
-  Tenths.from_float(100.0 * (-log_hazard.exp()).exp(), :half_up) else panic("a fit is finite")
+// Returns none if the hazard isn't a number.
+fn percent_remaining(log_hazard: F64) -> Percent? {
+  Percent.of(try Tenths.from_float(100.0 * (-log_hazard.exp()).exp(), :half_up))
 }
 
 // The interval is symmetric in the log of the cumulative hazard. Any value of that gives a share
 // between zero and one, so nothing has to be cut off.
-fn retention_at(fit: Fit, milestone: Milestone) -> Retention {
+fn retention_at(fit: Fit, milestone: Milestone) -> Retention? {
   [log_shape, log_scale] = Dual.variables([fit.log_shape, fit.log_scale])
   log_hazard = log_shape.exp() * (F64(milestone.days).ln() - log_scale)
   margin = normal_95 * fit.covariance.standard_error(log_hazard.d)
 
-  Retention {
-    milestone,
-    expected: percent_remaining(log_hazard.v),
-    low: percent_remaining(log_hazard.v + margin),
-    high: percent_remaining(log_hazard.v - margin),
-  }
+  expected = try percent_remaining(log_hazard.v)
+  low = try percent_remaining(log_hazard.v + margin)
+  high = try percent_remaining(log_hazard.v - margin)
+  if not (low <= expected <= high) { return none }
+  Retention { milestone, expected, low, high }
 }
 
-pub fn project(fit: Fit, cohort: Cohort) -> Projection {
-  Projection { months: cohort.milestones.map(milestone => retention_at(fit, milestone)) }
+fn Projection.of_months(take months: List<Retention>) -> Projection fails NoFit {
+  for at in 1..months.size {
+    if months[at].expected > months[at - 1].expected { fail NoFit.unsound_projection }
+  }
+
+  Projection { months }
+}
+
+// Exact arithmetic would always keep the rules, but the prover knows too little of exp and ln.
+// So the figures are checked, and a projection that broke a rule would be refused.
+pub fn project(fit: Fit, cohort: Cohort) -> Projection fails NoFit {
+  claim never panics  // This includes the rules on Percent, Retention and Projection.
+  claim if succeeds {
+    result.months.map(month => month.milestone) == cohort.milestones
+  }
+
+  Projection.of_months(cohort.milestones.map(milestone => {
+    retention_at(fit, milestone) else fail NoFit.unsound_projection
+  }))
 }

@@ -1,4 +1,5 @@
-import ./helpers { date, simulated_stays }
+import random
+import ./helpers { active, date, left, simulated_stays }
 import ./span { Stay }
 import ./weibull { Covariance }
 
@@ -26,6 +27,40 @@ test "about 95% of intervals hold the true retention after a year" {
   expect 275 <= held <= 295  // That's 285, give or take 2.6 standard deviations.
 }
 
+test "a fit that isn't finite is refused, without a panic" {
+  (nan, infinity) = (F64.nan(), F64.infinity())
+  (log_shape, log_scale, scale_error) = each(
+    (nan, 6.0, 0.1),
+    (0.0, nan, 0.1),
+    (0.0, 6.0, nan),
+    (infinity, 6.0, 0.1),
+    (0.0, infinity, 0.1),
+  )
+  covariance = Covariance { shape_error: 0.1, shared_error: 0.0, scale_error }
+  expect project(Fit { log_shape, log_scale, covariance }, january(12)) fails :unsound_projection
+}
+
+fn months_with(percents: [Percent]) -> List<Retention> {
+  milestone = january(1).milestones[0]
+  percents.map(expected => Retention { milestone, expected, low: 0, high: 100 })
+}
+
+test "retention that rises is refused, and retention that stays level isn't" {
+  expect Projection.of_months(months_with([50.0, 50.1, 40.0])) fails :unsound_projection
+  expect Projection.of_months(months_with([50.0, 40.0, 40.1])) fails :unsound_projection
+  expect Projection.of_months(months_with([50.0, 50.0, 0.0, 0.0])) succeeds
+}
+
+// This also fails if the projection is refused, which no fit of real stays should lead to.
+fn expect_sound_projection(fit: Fit) {
+  var previous: Percent = 100
+  for month in project(fit, january(120)).months {
+    expect 0 <= month.low <= month.expected <= month.high <= 100
+    expect month.expected <= previous
+    previous = month.expected
+  }
+}
+
 // The mix of tiny and huge spans gives extreme shapes and very wide intervals.
 type Days = Int where 0 <= it <= 1_800_000
 data Member { entry_day: Days, days_watched: Days, is_censored: Bool }
@@ -37,12 +72,34 @@ test "whatever the data, retention never rises and stays in range" (members: Lis
     is_censored: member.is_censored,
   })
 
-  fit = weibull.fit(stays) catch _ { return }
+  // These two give any sample a maximum, so every run gets as far as a projection.
+  expect_sound_projection(weibull.fit(stays + [left(0, 1), active(0, 3_600_001)]))
 
-  var previous: Percent = 100
-  for month in project(fit, january(120)).months {
-    expect 0 <= month.low <= month.expected <= month.high <= 100
-    expect month.expected <= previous
-    previous = month.expected
+  fit = weibull.fit(stays) catch _ { return }
+  expect_sound_projection(fit)
+}
+
+// A few stays that are bunched around one day, which may be the first or thousands of years on.
+fn extreme_stays(edit rng: random.Rng) -> List<Stay> {
+  bunch = (10).pow(rng.below(7)) - 1
+  List.filled_by(2 + rng.below(4), _ => {
+    last_day = if rng.below(5) == 0 { rng.below(3_000_000) } else { bunch + rng.below(4) }
+    entry_day = if rng.below(3) == 0 { 0 } else { max(last_day - rng.below(4), 0) }
+    Stay { entry_day, last_day, is_censored: rng.below(4) == 0 }
+  })
+}
+
+test "thousands of extreme samples reach a projection, and none is refused there" {
+  var rng = random.new(1), fits = List<Fit>()
+  for _ in 0..4000 {
+    fits.push(weibull.fit(extreme_stays(edit rng)) catch _ { continue })
   }
+
+  for fit in fits { expect_sound_projection(fit) }
+
+  // The samples have to reach each kind of extreme fit, or the test would show little.
+  expect fits.size >= 2900
+  expect fits.count(fit => fit.log_shape.exp() < 0.1) >= 20
+  expect fits.count(fit => fit.log_shape.exp() > 1000.0) >= 700
+  expect fits.count(fit => fit.covariance.shape_error > 10.0) >= 10
 }

@@ -14,12 +14,13 @@ pub data Covariance {
   scale_error: F64,   // the rest of the log scale's error
 }
 
-pub table NoFit   | message: Str {
-  no_departures   | "no counted span has ended"
-  nobody_watched  | "every span ends on the day that it enters the records"
-  shape_too_large | "the departures are all bunched at the longest stay, so the shape has no estimate"
-  shape_too_small | "nobody was watched from joining, and churn falls faster than any shape allows"
-  flat_maximum    | "the likelihood is too flat for a maximum to be found"
+pub table NoFit      | message: Str {
+  no_departures      | "no counted span has ended"
+  nobody_watched     | "every span ends on the day that it enters the records"
+  shape_too_large    | "the departures are all bunched at the longest stay, so the shape has no estimate"
+  shape_too_small    | "nobody was watched from joining, and churn falls faster than any shape allows"
+  flat_maximum       | "the likelihood is too flat for a maximum to be found"
+  unsound_projection | "the projected retention was lost in rounding"
 }
 
 // If the likelihood is still rising at either of these shapes, it's taken to have no maximum.
