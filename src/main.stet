@@ -3,10 +3,11 @@ import io
 import system
 import time { Date }
 import ./cohort { Cohort, Months }
-import ./export
+import ./export { Export, Rejection }
 import ./groups { Group }
 import ./projection
 import ./report
+import ./roster { Span }
 import ./weibull
 
 // Fits a Weibull retention model to a CSV export of membership spans.
@@ -36,15 +37,76 @@ fn Options.cohort(self) -> Cohort? {
 }
 
 fn print_group(group: Group, new_cohort: Cohort) {
+  claim before weibull.fit(stays) { stays == group.stays }
+
+  // A group with no fit gets no shape, scale or table.
+  claim if fails {
+    report.parameters never called and report.retention_table never called
+  }
+
   Console.print("\n{report.counts(group.title, group.stays)}")
   fit = weibull.fit(group.stays)
-  retention = projection.project(fit, new_cohort)  // If this fails, no number is printed.
+  retention = projection.project(fit, new_cohort)
   Console.print(report.parameters(fit))
   Console.print("\nRetention of a cohort that joins on {new_cohort.start}")
   Console.print(report.retention_table(retention))
 }
 
+fn rejection_message(rejection: Rejection) -> Text {
+  "line {rejection.line} rejected: {rejection.reason}"
+}
+
+// With nothing counted there are no plans, and the one empty group says why there's no fit.
+fn groups_to_fit(counted: [Span], by_plan: Bool) -> List<Group> {
+  claim result.size > 0 and result.sum(group => group.stays.size) == counted.size
+
+  if by_plan and not counted.is_empty() {
+    groups.by_plan(counted)
+  } else {
+    [groups.all_together(counted)]
+  }
+}
+
+fn print_report(spans: Export, by_plan: Bool, new_cohort: Cohort) -> Outcome {
+  // Each rejected row is named.
+  claim every rejection in spans.rejections { warn(rejection_message(rejection)) called }
+
+  // Each group is fitted, once, whatever became of the others.
+  spec to_fit = groups_to_fit(spans.roster.spans, by_plan)
+  claim print_group.calls.size == to_fit.size
+  claim before print_group(group, _) { to_fit.get(print_group.calls.size) == group }
+
+  // The exit code is 0 only if nothing is missing, and a missing fit outranks a rejected row.
+  claim result.exit_code
+    == if print_group failed _ { 3 } else if spans.rejections.size > 0 { 1 } else { 0 }
+
+  for rejection in spans.rejections { warn(rejection_message(rejection)) }
+
+  counted = spans.roster.spans
+  rejected = spans.rejections.size
+  Console.print("Spans as of {spans.roster.as_of}: {counted.size} counted, {rejected} rejected")
+
+  var outcome: Outcome = if spans.rejections.is_empty() { :complete } else { :rows_rejected }
+  for group in groups_to_fit(counted, by_plan) {
+    print_group(group, new_cohort) catch e {
+      warn("{group.title}: no fit: {e.message}")
+      outcome = :no_fit
+    }
+  }
+
+  outcome
+}
+
 fn run(options: Options, new_cohort: Cohort) -> Outcome {
+  // The report is of the export that was read, and it decides the exit code.
+  claim before print_report(reported, _, _) {
+    last export.read returned spans and identical(spans, reported)
+  }
+
+  claim after export.read returned _ { print_report called }
+  claim every print_report returned outcome { result == outcome }
+  claim print_report called or result.exit_code == 2
+
   bytes = io.reader_or_stdin(options.file.path()).read_all() catch e {
     warn("{e}")
     return :unreadable
@@ -55,28 +117,7 @@ fn run(options: Options, new_cohort: Cohort) -> Outcome {
     return :unreadable
   }
 
-  for rejection in spans.rejections { warn("line {rejection.line} rejected: {rejection.reason}") }
-
-  counted = spans.roster.spans
-  rejected = spans.rejections.size
-  Console.print("Spans as of {options.as_of}: {counted.size} counted, {rejected} rejected")
-
-  // With nothing counted there are no plans, and the one empty group says why there's no fit.
-  fitted_groups: List<Group> = if options.by_plan and not counted.is_empty() {
-    groups.by_plan(counted)
-  } else {
-    [groups.all_together(counted)]
-  }
-
-  var outcome: Outcome = if spans.rejections.is_empty() { :complete } else { :rows_rejected }
-  for group in fitted_groups {
-    print_group(group, new_cohort) catch e {
-      warn("{group.title}: no fit: {e.message}")
-      outcome = :no_fit
-    }
-  }
-
-  outcome
+  print_report(spans, options.by_plan, new_cohort)
 }
 
 fn main() -> u8 {
