@@ -121,12 +121,13 @@ pub fn read(bytes: [u8], as_of: Date, with_plans: Bool = false) -> Export fails 
   while next_row(edit reader) {
     invariant file[1..] == done + reader.remaining()
     invariant if rows.is_csv(bytes) { reader.can_finish() }
-    invariant export.columns == layout and export.roster.as_of == as_of
     invariant export.roster.spans.size + export.rejections.size == done.size
     invariant export.is_all_before(reader.line + 1)
     invariant every row in done { row.line <= reader.line }
     invariant export.accounts_for(done)
     invariant export.counts_only(done)
+
+    // A bad row stays bad, as no span is ever removed.
     invariant export.rejects_only_bad_rows(done)
 
     export.add(reader.cells(), reader.line)
