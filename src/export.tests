@@ -68,7 +68,10 @@ test "a file that isn't an export is refused whole" {
     reason: "the header has more than one column named ended",
   }
 
-  expect read_text("{header}\"a,2026-01-01,2026-01-01,\n") fails Unreadable { .. }
+  expect read_text("{header}\"a,2026-01-01,2026-01-01,\n") fails Unreadable {
+    reason: "a quote isn't closed, on line 2",
+  }
+
   expect read([0xff], date("2026-12-31")) fails Unreadable { reason: "the export isn't UTF-8 text" }
 }
 

@@ -37,6 +37,30 @@ test "a maximum that's lost in rounding is refused, and gets no interval" {
   expect fit([left(day, day), left(day, day + 1)]) fails :flat_maximum
 }
 
+test "rounding that builds up over many spans doesn't make a maximum" {
+  day = each(100_000, 240_000, 1_000_000, 2_000_000, 3_000_000)
+  stays = List.filled(20_000, left(day, day)) + List.filled(20_000, left(day, day + 1))
+  expect fit(stays) fails :flat_maximum
+}
+
+test "a real maximum is refused if it's too flat to place within 0.1%" {
+  stays = [left(240_000, 240_000), left(240_001, 240_001), left(240_000, 240_002)]
+  expect fit(stays) fails :flat_maximum
+}
+
+// The best shape here is about 12 ln(day / 1000) / ln(1,000,000)^2.
+test "the smallest shape is 0.001" {
+  expect (fit([left(1017, 1017), active(1, 1_000_000)]).log_shape.exp() - 0.00106).abs() < 1e-6
+  expect fit([left(1015, 1015), active(1, 1_000_000)]) fails :shape_too_small
+}
+
+// The best shape here is about the number of members times the last day.
+test "the largest shape is a billion" {
+  stays = [left(0, 2_999_999)] + List.filled(339, left(0, 3_000_000))
+  expect (fit(stays[..330]).log_shape.exp() / 9.9e8 - 1.0).abs() < 1e-6
+  expect fit(stays) fails :shape_too_large
+}
+
 // The likelihood of these rises all the way to a shape of 0, but more gently the later the day is.
 test "departures at both ends of the one day that was watched never get a fit" {
   copies = each(1, 3, 50)
