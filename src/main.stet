@@ -59,6 +59,10 @@ fn rejection_message(rejection: Rejection) -> Text {
 // With nothing counted there are no plans, and the one empty group says why there's no fit.
 fn groups_to_fit(counted: [Span], by_plan: Bool) -> List<Group> {
   claim result.size > 0 and result.sum(group => group.stays.size) == counted.size
+  claim if by_plan and counted.size > 0 { result == groups.by_plan(counted) }
+  claim if not by_plan {
+    result.size == 1 and result[0].stays == counted.map(span => span.stay)
+  }
 
   if by_plan and not counted.is_empty() {
     groups.by_plan(counted)
@@ -121,6 +125,8 @@ fn run(options: Options, new_cohort: Cohort) -> Outcome {
 }
 
 fn main() -> u8 {
+  claim every run returned outcome { result == outcome.exit_code }
+
   options = cli.read<Options>("churn") catch e { return cli.report(e) }
   new_cohort = options.cohort()
     else return cli.report(cli.invalid("churn", "the projection would run past the year 9999"))

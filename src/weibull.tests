@@ -43,7 +43,10 @@ test "rounding that builds up over many spans doesn't make a maximum" {
   expect fit(stays) fails :flat_maximum
 }
 
-test "a real maximum is refused if it's too flat to place within 0.1%" {
+test "a real maximum is refused only if it's too flat to place within 0.1%" {
+  model = fit([left(10_000, 10_000), left(10_001, 10_001), left(10_000, 10_002)])
+  expect (model.log_shape.exp() - 0.5).abs() < 0.0005
+
   stays = [left(240_000, 240_000), left(240_001, 240_001), left(240_000, 240_002)]
   expect fit(stays) fails :flat_maximum
 }
