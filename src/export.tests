@@ -58,6 +58,17 @@ test "member ids that differ only in case are two members" {
   expect export.rejections.is_empty()
 }
 
+test "a repeated row isn't counted twice because a byte-order mark came with it" {
+  row = "7,2026-01-01,2026-01-01,\n"
+  expect read_text("{header}{row}\u{feff}{row}").rejections
+    == [Rejection { line: 3, reason: "it repeats or overlaps the member's span on line 2" }]
+}
+
+test "a member id that can't be seen is empty" {
+  expect read_text("{header}\u{200b},2026-01-01,2026-01-01,\n").rejections
+    == [Rejection { line: 2, reason: "member is empty" }]
+}
+
 test "a file that isn't an export is refused whole" {
   expect read_text("") fails Unreadable { reason: "the export is empty" }
   expect read_text("member,joined,ended\n") fails Unreadable {
