@@ -1,3 +1,4 @@
+import unicode
 import ./helpers { date }
 import ./span { Stay }
 
@@ -67,6 +68,52 @@ test "a repeated row isn't counted twice because a byte-order mark came with it"
 test "a member id that can't be seen is empty" {
   expect read_text("{header}\u{200b},2026-01-01,2026-01-01,\n").rejections
     == [Rejection { line: 2, reason: "member is empty" }]
+}
+
+// What a spreadsheet, a web page or a joined file can leave beside a cell's text.
+table Unseen       | written: Str {
+  space            | " "
+  tab              | "\t"
+  no_break_space   | "\u{a0}"
+  wide_space       | "\u{3000}"
+  soft_hyphen      | "\u{ad}"
+  zero_width_space | "\u{200b}"
+  word_joiner      | "\u{2060}"
+  direction_mark   | "\u{200e}"
+  direction_end    | "\u{202c}"
+  emoji_variation  | "\u{fe0f}"
+  byte_order_mark  | "\u{feff}"
+}
+
+data Padding { line: Size, column: Size, in_front: Bool, unseen: Unseen }
+
+test "exports that look the same are read the same" (paddings: List<Padding>) {
+  lines = [
+    "member,plan,joined,entered,ended",
+    "7,annual,2026-01-01,2026-02-01,2026-03-01",
+    "7,annual,2026-01-01,2026-02-01,2026-03-01",
+    "8,annual,2026-01-01,2026-01-01,active",
+    "9,,2026-01-01,2026-01-01,",
+    ",annual,2026-01-01,2026-01-01,",
+  ]
+  var cells: List<List<Text>> = lines.map(line => line.split(',').map(cell => "{cell}"))
+  for padding in paddings {
+    edit cell = cells[padding.line % 6][padding.column % 5]
+    cell.insert(if padding.in_front { 0 } else { cell.size }, padding.unseen.written)
+  }
+
+  plain = read(lines.join("\n"), date("2026-12-31"), with_plans: true)
+  padded = read(cells.map(row => row.join(",")).join("\n"), date("2026-12-31"), with_plans: true)
+  expect padded.roster.spans == plain.roster.spans
+  expect padded.rejections == plain.rejections
+}
+
+test "ids that look different are two members" (extra: Char) {
+  if extra == '"' or unicode.is_default_ignorable(extra) { return }
+  if not (unicode.is_letter(extra) or unicode.is_punctuation_or_symbol(extra)) { return }
+  id = each("{extra}7", "7{extra}")
+  export = read_text("{header}7,2026-01-01,2026-01-01,\n\"{id}\",2026-01-01,2026-01-01,\n")
+  expect export.roster.spans.map(span => span.member) == ["7", id]
 }
 
 test "a file that isn't an export is refused whole" {
