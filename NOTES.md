@@ -33,7 +33,7 @@
 - A member who entered the records before joining is watched from the join date.
 - A row is also rejected if it has no member id, a date that can't be read, a join or entry date after
   the export, or a different number of cells from the header. Broken quoting refuses the whole file.
-- Blank rows are skipped, and spaces around a cell are ignored.
+- Blank rows are skipped. Spaces and invisible characters around a cell's text are ignored.
 - Column names and plan names ignore case, but member ids don't.
 - Plans are printed in the order in which they first appear. Spans with an empty plan are fitted
   together, as "No plan".

@@ -20,11 +20,16 @@ pub type Columns {
   claim @member < @count and @joined < @count and @entered < @count and @ended < @count
   claim if @plan is some(column) { column < @count }
 
+// Drops spaces, and characters that can't be seen, such as a byte-order mark, from around a cell.
+fn trim(cell: Str) -> Str {
+  unicode.trim_where(cell, char => char.is_space() or unicode.is_default_ignorable(char))
+}
+
 // Every cell of a real file is text, and within the limit on its size.
 spec fn is_headed(heading: [u8], name: Str) -> Bool {
   heading.size <= Size.max_items()
     and heading.utf8() is some(text)
-    and unicode.name_key(text) == name
+    and unicode.name_key(trim(text)) == name
 }
 
 spec fn is_only_column(header: [List<u8>], column: Int, name: Str) -> Bool {
@@ -58,11 +63,7 @@ pub spec fn Columns.match_header(self, header: [List<u8>], with_plans: Bool) -> 
 }
 
 spec fn trimmed(cell: [u8]) -> [u8] {
-  if cell.size <= Size.max_items() and cell.utf8() is some(text) {
-    unicode.trim(text).bytes
-  } else {
-    cell
-  }
+  if cell.size <= Size.max_items() and cell.utf8() is some(text) { trim(text).bytes } else { cell }
 }
 
 spec fn has_no_end_date(cell: [u8]) -> Bool {
@@ -102,7 +103,7 @@ fn find_column(header: [Text], name: Str) -> Size fails BadHeader {
   claim if succeeds { is_only_column(rows.as_bytes(header), result, name) }
   claim if has_column(rows.as_bytes(header), name) { succeeds }
 
-  headings = header.map(heading => unicode.name_key(heading))
+  headings = header.map(heading => unicode.name_key(trim(heading)))
   if headings.count(heading => heading == name) > 1 {
     fail BadHeader { reason: "the header has more than one column named {name}" }
   }
@@ -126,12 +127,12 @@ pub fn Columns.new(header: [Text], with_plans: Bool) -> Columns fails BadHeader 
 }
 
 fn read_date(cell: Str, column: Str) -> Date {
-  Date.parse(unicode.trim(cell)) else fail BadRow { reason: "{column} isn't a date as YYYY-MM-DD" }
+  Date.parse(trim(cell)) else fail BadRow { reason: "{column} isn't a date as YYYY-MM-DD" }
 }
 
 // Anything else is rejected, so that a mistyped end date can't pass for an active member.
 fn read_end(cell: Str) -> Date? {
-  text = unicode.trim(cell)
+  text = trim(cell)
   if text.is_empty() or text.equals_no_case_ascii("active") { return none }
   ended = Date.parse(text)
     else fail BadRow { reason: "ended isn't a date as YYYY-MM-DD, \"active\" or empty" }
@@ -147,7 +148,7 @@ pub fn Columns.read_span(self, cells: [Text], line: Size, as_of: Date) -> Span f
     fail BadRow { reason: "the row has {cells.size.with_noun("cell", "cells")}, not {@count}" }
   }
 
-  member = unicode.trim(cells[@member])
+  member = trim(cells[@member])
   if member.is_empty() { fail BadRow { reason: "member is empty" } }
   dates = Dates {
     joined: read_date(cells[@joined], "joined"),
@@ -155,6 +156,6 @@ pub fn Columns.read_span(self, cells: [Text], line: Size, as_of: Date) -> Span f
     ended: read_end(cells[@ended]),
   }
 
-  plan = if @plan is some(column) { unicode.trim(cells[column]) } else { "" }
+  plan = if @plan is some(column) { trim(cells[column]) } else { "" }
   Span { line, member, plan, dates, stay: dates.stay(as_of) }
 }

@@ -108,9 +108,10 @@ test "exports that look the same are read the same" (paddings: List<Padding>) {
   expect padded.rejections == plain.rejections
 }
 
-test "ids that look different are two members" (extra: Char) {
-  if extra == '"' or unicode.is_default_ignorable(extra) { return }
-  if not (unicode.is_letter(extra) or unicode.is_punctuation_or_symbol(extra)) { return }
+test "ids that look different are two members" (drawn: Char) {
+  extra = each('0', drawn)
+  if extra is ' ' | '"' or not unicode.is_printable(extra) { return }
+  if unicode.is_default_ignorable(extra) { return }
   id = each("{extra}7", "7{extra}")
   export = read_text("{header}7,2026-01-01,2026-01-01,\n\"{id}\",2026-01-01,2026-01-01,\n")
   expect export.roster.spans.map(span => span.member) == ["7", id]
