@@ -32,6 +32,24 @@ test "data with no most likely model are refused" {
   expect fit([left(100, 101), left(100, 102), active(100, 3000)]) fails :shape_too_small
 }
 
+fn refusal(stays: [Stay]) -> Str {
+  _ = fit(stays) catch reason { return reason.message }
+  panic("these stays have no fit")
+}
+
+test "departures after 30, 60 and 1,827 days aren't said to be bunched" {
+  expect not refusal([left(0, 30), left(0, 60), active(0, 90), left(1827, 1827)])
+    .contains("bunched")
+}
+
+test "it isn't said that nobody was watched from joining, when somebody was" {
+  expect not refusal([left(0, 0)] + List.filled(30_000, active(1, 3000))).contains("nobody")
+}
+
+test "it isn't said that every span ends, when a member is active" {
+  expect not refusal([left(10, 10), active(0, 0)]).contains("every span ends")
+}
+
 test "a maximum that's lost in rounding is refused, and gets no interval" {
   day = each(240_000, 1_000_000, 3_000_000)
   expect fit([left(day, day), left(day, day + 1)]) fails :flat_maximum
