@@ -50,6 +50,44 @@ test "it isn't said that every span ends, when a member is active" {
   expect not refusal([left(10, 10), active(0, 0)]).contains("every span ends")
 }
 
+// The log-likelihood at this shape's best scale, less a constant.
+fn textbook_profile(stays: [Stay], shape: F64) -> F64 {
+  days = stays.filter(stay => not stay.is_censored).map(last_time)
+  exposure = stays.sum(stay => last_time(stay).pow(shape) - F64(stay.entry_day).pow(shape))
+  days.sum(day => shape.ln() + shape * day.ln() - exposure.ln())
+}
+
+fn last_time(stay: Stay) -> F64 {
+  max(F64(stay.last_day), if stay.is_censored { 0.0 } else { 0.5 })
+}
+
+// What each reason's message says of a few short stays, which rounding can't affect.
+fn is_true_of(reason: NoFit, stays: [Stay]) -> Bool {
+  departures = stays.filter(stay => not stay.is_censored)
+  watched = stays.filter(stay => last_time(stay) > F64(stay.entry_day))
+  match reason {
+    :no_departures => departures.is_empty()
+    :nobody_watched => stays.all(stay => not stay.is_censored and stay.last_day == stay.entry_day)
+    :shape_too_large =>
+      departures.all(departure => { stays.all(stay => stay.last_day <= departure.last_day) })
+    :shape_too_small => watched.all(stay => stay.entry_day > 0)
+      and textbook_profile(stays, 0.001) > textbook_profile(stays, 0.1)
+    :flat_maximum | :unsound_projection => false
+  }
+}
+
+test "whatever reason is given for having no fit, it's true of the data" {
+  var kinds = List<Stay>()
+  for last_day in [0, 1, 2, 30] {
+    for entry_day in [0, 1, 2, 30].filter(day => day <= last_day) {
+      kinds += [left(entry_day, last_day), active(entry_day, last_day)]
+    }
+  }
+
+  stays = [each(kinds), each(kinds), each(kinds)]
+  _ = fit(stays) catch reason { expect is_true_of(reason, stays) }
+}
+
 test "a maximum that's lost in rounding is refused, and gets no interval" {
   day = each(240_000, 1_000_000, 3_000_000)
   expect fit([left(day, day), left(day, day + 1)]) fails :flat_maximum
