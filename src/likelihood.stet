@@ -23,6 +23,8 @@ pub type Likelihood {
   log_departure_sum: F64,
   log_departure_magnitude: F64,  // the same sum without its signs
   exposures: List<Exposure>,
+  // Whether anyone left after that last day, which only a departure on the day of entry can do.
+  pub readonly has_exit_past_watch: Bool,
 }
 
 // The hazard at day 0 is zero or infinite, so a departure on the join date is put at half a day.
@@ -55,6 +57,7 @@ pub fn Likelihood.of_stays(stays: [Stay]) -> Likelihood? {
         log_ratio(F64(stay.entry_day), exit_time(stay))
       },
     }),
+    has_exit_past_watch: log_departures.any(log_time => log_time > 0.0),
   }
 }
 

@@ -16,9 +16,10 @@ pub data Covariance {
 
 pub table NoFit      | message: Str {
   no_departures      | "no counted span has ended"
-  nobody_watched     | "every span ends on the day that it enters the records"
-  shape_too_large    | "the departures are all bunched at the longest stay, so the shape has no estimate"
-  shape_too_small    | "nobody was watched from joining, and churn falls faster than any shape allows"
+  nobody_watched     | "no member was watched for any length of time"
+  unwatched_exit     | "a member left on the day of entering the records, after a longer stay than any that was watched"
+  shape_too_large    | "the departures are all bunched at the longest stay that was watched"
+  shape_too_small    | "churn falls too steeply as members stay, even for a shape of 0.001"
   flat_maximum       | "the likelihood is too flat for a maximum to be found"
   unsound_projection | "the projected retention was lost in rounding"
 }
@@ -36,7 +37,9 @@ const log_shape_bracket = 0.001
 fn best_log_shape(likelihood: Likelihood) -> F64 {
   var low = smallest_shape.ln(), high = largest_shape.ln()
   if is_clearly_falling(likelihood, low) { fail NoFit.shape_too_small }
-  if is_clearly_rising(likelihood, high) { fail NoFit.shape_too_large }
+  if is_clearly_rising(likelihood, high) {
+    fail if likelihood.has_exit_past_watch { NoFit.unwatched_exit } else { NoFit.shape_too_large }
+  }
 
   while high - low > log_shape_tolerance {
     middle = (low + high) / 2.0

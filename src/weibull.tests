@@ -37,17 +37,12 @@ fn refusal(stays: [Stay]) -> Str {
   panic("these stays have no fit")
 }
 
-test "departures after 30, 60 and 1,827 days aren't said to be bunched" {
-  expect not refusal([left(0, 30), left(0, 60), active(0, 90), left(1827, 1827)])
-    .contains("bunched")
-}
-
-test "it isn't said that nobody was watched from joining, when somebody was" {
-  expect not refusal([left(0, 0)] + List.filled(30_000, active(1, 3000))).contains("nobody")
-}
-
-test "it isn't said that every span ends, when a member is active" {
-  expect not refusal([left(10, 10), active(0, 0)]).contains("every span ends")
+test "a refusal names the cause that's really there" {
+  expect refusal([left(0, 30), left(0, 60), active(0, 90), left(1827, 1827)])
+    == "a member left on the day of entering the records, after a longer stay than any that was watched"
+  expect refusal([left(0, 0)] + List.filled(30_000, active(1, 3000)))
+    == "churn falls too steeply as members stay, even for a shape of 0.001"
+  expect refusal([left(10, 10), active(0, 0)]) == "no member was watched for any length of time"
 }
 
 // The log-likelihood at this shape's best scale, less a constant.
@@ -67,11 +62,15 @@ fn is_true_of(reason: NoFit, stays: [Stay]) -> Bool {
   watched = stays.filter(stay => last_time(stay) > F64(stay.entry_day))
   match reason {
     :no_departures => departures.is_empty()
-    :nobody_watched => stays.all(stay => not stay.is_censored and stay.last_day == stay.entry_day)
-    :shape_too_large =>
-      departures.all(departure => { stays.all(stay => stay.last_day <= departure.last_day) })
-    :shape_too_small => watched.all(stay => stay.entry_day > 0)
-      and textbook_profile(stays, 0.001) > textbook_profile(stays, 0.1)
+    :nobody_watched => watched.is_empty()
+    :unwatched_exit => departures.any(departure => {
+      departure.entry_day == departure.last_day
+        and watched.all(stay => stay.last_day < departure.last_day)
+    })
+    :shape_too_large => departures.all(departure => {
+      watched.map(stay => stay.last_day).max() == departure.last_day
+    })
+    :shape_too_small => textbook_profile(stays, 0.001) > textbook_profile(stays, 0.002)
     :flat_maximum | :unsound_projection => false
   }
 }
