@@ -37,9 +37,19 @@ fn Options.cohort(self) -> Cohort? {
 }
 
 fn print_group(group: Group, new_cohort: Cohort) {
+  // The group is fitted once, and its shape, scale and table all come from that fit.
+  claim weibull.fit.calls.size == 1
   claim before weibull.fit(stays) { stays == group.stays }
+  claim before report.parameters(shown) { last weibull.fit returned fit and identical(fit, shown) }
+  claim before projection.project(used, projected) {
+    last weibull.fit returned fit and identical(fit, used) and projected == new_cohort
+  }
+
+  claim before report.retention_table(shown) { last projection.project returned shown }
+  claim if succeeds { report.parameters called and report.retention_table called }
 
   // A group with no fit gets no shape, scale or table.
+  claim fails == (weibull.fit failed _ or projection.project failed _)
   claim if fails {
     report.parameters never called and report.retention_table never called
   }
@@ -78,7 +88,9 @@ fn print_report(spans: Export, by_plan: Bool, new_cohort: Cohort) -> Outcome {
   // Each group is fitted, once, whatever became of the others.
   spec to_fit = groups_to_fit(spans.roster.spans, by_plan)
   claim print_group.calls.size == to_fit.size
-  claim before print_group(group, _) { to_fit.get(print_group.calls.size) == group }
+  claim before print_group(group, projected) {
+    to_fit.get(print_group.calls.size) == group and projected == new_cohort
+  }
 
   // The exit code is 0 only if nothing is missing, and a missing fit outranks a rejected row.
   claim result.exit_code
@@ -102,9 +114,20 @@ fn print_report(spans: Export, by_plan: Bool, new_cohort: Cohort) -> Outcome {
 }
 
 fn run(options: Options, new_cohort: Cohort) -> Outcome {
+  // The whole input is read as an export, in the way that the options ask.
+  claim before export.read(input, as_of, with_plans) {
+    last io.Reader.read_all returned bytes
+      and bytes == input
+      and as_of == options.as_of
+      and with_plans == options.by_plan
+  }
+
   // The report is of the export that was read, and it decides the exit code.
-  claim before print_report(reported, _, _) {
-    last export.read returned spans and identical(spans, reported)
+  claim before print_report(reported, by_plan, projected) {
+    last export.read returned spans
+      and identical(spans, reported)
+      and by_plan == options.by_plan
+      and projected == new_cohort
   }
 
   claim after export.read returned _ { print_report called }
