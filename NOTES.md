@@ -5,15 +5,24 @@
   says how many were rejected, and the exit code is 1.
 - **When are two rows the same span?** Two members can have the same dates, so the export needs a
   member id. A member may rejoin, even on the day they left. A row that has the join date of a span
-  already counted for that member, or overlaps one, is rejected. The earlier line wins, even if the
-  two disagree about the end.
+  already counted for that member, or overlaps one, is rejected, so a rejoin on the day of a 0-day
+  span is too. The earlier line wins, even if the two disagree about the end, so an old export placed
+  above a new one hides departures. Ids have to match exactly: `7` and `007` are two members.
+- **Is a change of plan a departure?** Here every end date is one, even if the member's next span
+  starts that day. If plan changes are exported as two spans, retention comes out too low.
 - **Up to what day is an active member known to have stayed?** The spec gives no date, and today's
   would be wrong for an old export, so the analyst has to give the export's date.
 - **What about an end date after the export's date,** as when someone has given notice? It can't be
-  censored, since it has an end date, and counting a departure that hasn't happened would overstate
-  churn. So it's rejected. To count that member as active, clear the end date.
+  censored, since it has an end date, and its departure hasn't happened, so it's rejected. That
+  overstates churn, since those members did stay. To count one as active, clear the end date.
 - **What about a member who leaves on the day they join?** The span is valid and lasts 0 days, where
   a Weibull density is zero or infinite. The likelihood alone places that departure at half a day.
+- **And one who leaves on the day they entered the records late?** That's a departure with no time
+  watched. In a small group, one after a much longer stay than the rest inflates the shape, or leaves
+  no fit. It could get half a day too, or be left out of the fit.
+- **Should a valid but suspicious export get a warning?** Here it gets none. A placeholder date such
+  as 1900-01-01 is believed, a last row that's cut off after its comma is an active member, and two
+  stray quotes that form a valid cell take in the rows between them.
 - **Do plans with separate shapes share a scale?** Here each plan gets its own shape and scale.
 - **Must the interval never rise too?** Here it only has to stay between zero and one. Each month's
   is the one that the inverse Hessian gives, so where the data say little, an end of it may rise.
