@@ -5,6 +5,7 @@ import time { Date }
 import ./cohort { Cohort, Months }
 import ./export { Export, Rejection }
 import ./groups { Group }
+import ./join_months { JoinMonths }
 import ./projection
 import ./report
 import ./roster { Span }
@@ -17,10 +18,15 @@ data Options {
   start: Date?,  // the day on which the new cohort joins (default: the next 1 January)
   months: Months = 12,  // how many months ahead to project
   by_plan: Bool,  // fit a separate shape and scale for each value in the plan column
+  joined_in: JoinMonths?,  // keep only the spans that began in these months, such as 12,1
 }
 
 Options is cli.Cli {
-  file as "FILE", as_of as "--as-of DATE", start as "--cohort DATE", months as "--months N"
+  file as "FILE",
+  as_of as "--as-of DATE",
+  start as "--cohort DATE",
+  months as "--months N",
+  joined_in as "--joined-in MONTHS"
 }
 
 table Outcome   | exit_code: u8 {
@@ -66,27 +72,27 @@ fn rejection_message(rejection: Rejection) -> Text {
   "line {rejection.line} rejected: {rejection.reason}"
 }
 
-// With nothing counted there are no plans, and the one empty group says why there's no fit.
-fn groups_to_fit(counted: [Span], by_plan: Bool) -> List<Group> {
-  claim result.size > 0 and result.sum(group => group.stays.size) == counted.size
-  claim if by_plan and counted.size > 0 { result == groups.by_plan(counted) }
+// With nothing kept there are no plans, and the one empty group says why there's no fit.
+fn groups_to_fit(kept: [Span], by_plan: Bool) -> List<Group> {
+  claim result.size > 0 and result.sum(group => group.stays.size) == kept.size
+  claim if by_plan and kept.size > 0 { result == groups.by_plan(kept) }
   claim if not by_plan {
-    result.size == 1 and result[0].stays == counted.map(span => span.stay)
+    result.size == 1 and result[0].stays == kept.map(span => span.stay)
   }
 
-  if by_plan and not counted.is_empty() {
-    groups.by_plan(counted)
-  } else {
-    [groups.all_together(counted)]
-  }
+  if by_plan and not kept.is_empty() { groups.by_plan(kept) } else { [groups.all_together(kept)] }
 }
 
-fn print_report(spans: Export, by_plan: Bool, new_cohort: Cohort) -> Outcome {
+spec fn kept_spans(counted: [Span], options: Options) -> [Span] {
+  if options.joined_in is some(months) { months.keep(counted) } else { counted }
+}
+
+fn print_report(spans: Export, options: Options, new_cohort: Cohort) -> Outcome {
   // Each rejected row is named.
   claim every rejection in spans.rejections { warn(rejection_message(rejection)) called }
 
   // Each group is fitted, once, whatever became of the others.
-  spec to_fit = groups_to_fit(spans.roster.spans, by_plan)
+  spec to_fit = groups_to_fit(kept_spans(spans.roster.spans, options), options.by_plan)
   claim print_group.calls.size == to_fit.size
   claim before print_group(group, projected) {
     to_fit.get(print_group.calls.size) == group and projected == new_cohort
@@ -102,8 +108,17 @@ fn print_report(spans: Export, by_plan: Bool, new_cohort: Cohort) -> Outcome {
   rejected = spans.rejections.size
   Console.print("Spans as of {spans.roster.as_of}: {counted.size} counted, {rejected} rejected")
 
+  chosen_groups = if options.joined_in is some(months) {
+    kept = months.keep(counted)
+    set_aside = counted.size - kept.size
+    Console.print("Joined in {months.names()}: {kept.size} kept, {set_aside} set aside")
+    groups_to_fit(kept, options.by_plan)
+  } else {
+    groups_to_fit(counted, options.by_plan)
+  }
+
   var outcome: Outcome = if spans.rejections.is_empty() { :complete } else { :rows_rejected }
-  for group in groups_to_fit(counted, by_plan) {
+  for group in chosen_groups {
     print_group(group, new_cohort) catch e {
       warn("{group.title}: no fit: {e.message}")
       outcome = :no_fit
@@ -123,10 +138,10 @@ fn run(options: Options, new_cohort: Cohort) -> Outcome {
   }
 
   // The report is of the export that was read, and it decides the exit code.
-  claim before print_report(reported, by_plan, projected) {
+  claim before print_report(reported, asked, projected) {
     last export.read returned spans
       and identical(spans, reported)
-      and by_plan == options.by_plan
+      and identical(asked, options)
       and projected == new_cohort
   }
 
@@ -144,7 +159,7 @@ fn run(options: Options, new_cohort: Cohort) -> Outcome {
     return :unreadable
   }
 
-  print_report(spans, options.by_plan, new_cohort)
+  print_report(spans, options, new_cohort)
 }
 
 fn main() -> u8 {

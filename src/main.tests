@@ -138,3 +138,80 @@ test "--by-plan needs a plan column, and some spans" with scenarios {
     expect run_command("- --as-of 2026-12-31 --by-plan", input: plan_header).exit_code == 3
   })
 }
+
+test "--joined-in chooses among the counted spans, and the kept ones name the plans"
+    with scenarios {
+  input = """
+    member,plan,joined,entered,ended
+    1,MONTHLY,2025-11-20,2025-11-20,2026-02-20
+    2,student,2026-02-01,2026-02-01,
+    3,annual,2024-12-31,2025-03-01,2025-12-31
+    1,monthly,2026-01-10,2026-01-10,2026-05-10
+    4,Monthly,2026-01-01,2026-01-01,2026-03-01
+    5,annual,2025-01-31,2025-03-01,
+    6,monthly,2025-12-01,2025-12-01,2026-09-01
+    7,annual,2024-11-30,2025-01-01,2025-11-30
+    8,monthly,2026-06-10,2026-06-10,2026-06-01
+    9,monthly,2026-01-15,2026-01-15,
+
+    """
+  stdout = """
+    Spans as of 2026-12-31: 8 counted, 2 rejected
+    Joined in January, December: 5 kept, 3 set aside
+
+    Plan annual: 1 ended, 1 active (censored), 2 entered late
+    Shape        1.901
+    Scale        795.6 days
+    Median stay  656.1 days
+
+    Retention of a cohort that joins on 2027-01-01
+    Month  Date        Days  Retained  95% low  95% high
+        1  2027-02-01    31     99.8%     0.0%    100.0%
+        2  2027-03-01    59     99.3%     0.0%    100.0%
+
+    Plan Monthly: 2 ended, 1 active (censored), 0 entered late
+    Shape        1.237
+    Scale        328.5 days
+    Median stay  244.3 days
+
+    Retention of a cohort that joins on 2027-01-01
+    Month  Date        Days  Retained  95% low  95% high
+        1  2027-02-01    31     94.8%    12.3%     99.9%
+        2  2027-03-01    59     88.7%    14.7%     99.3%
+
+    """
+  with_tool(() => {
+    expect run_command(
+      "- --as-of 2026-12-31 --months 2 --by-plan --joined-in 12,1,12",
+      input: input,
+    )
+      == CommandResult {
+        exit_code: 1,
+        stdout,
+        stderr: "churn: line 5 rejected: it repeats or overlaps the member's span on line 2\n"
+          + "churn: line 10 rejected: the span ends before it starts\n",
+      }
+  })
+}
+
+test "setting spans aside isn't a rejection, and the rest are fitted as if alone" with scenarios {
+  with_tool(() => {
+    input = small_export + "7,2026-04-01,2026-04-01,2026-04-09\n8,2025-12-31,2026-01-01,\n"
+    expect run_command("- --as-of 2026-12-31 --months 3 --joined-in 9,6,3,2,1", input: input)
+      == CommandResult {
+        stdout: small_report.replace(
+          "6 counted, 0 rejected\n",
+          "8 counted, 0 rejected\n"
+            + "Joined in January, February, March, June, September: 6 kept, 2 set aside\n",
+        ),
+      }
+  })
+}
+
+test "--joined-in takes only month numbers" with scenarios {
+  with_tool(() => {
+    result = run_command("spans.csv --as-of 2026-12-31 --joined-in={each("1,13", "", "Jan")}")
+    expect result.exit_code == 2 and result.stdout == ""
+    expect result.stderr.contains("--joined-in") and result.stderr.contains("from 1 to 12")
+  })
+}
