@@ -2,14 +2,17 @@
 import printf
 import unicode
 import ./roster { Span }
-import ./span { Stay }
+import ./span { Dates, Stay }
 
-pub data Group { title: Text, stays: List<Stay> }
+pub data Group { title: Text, spans: List<read Span> }
 
-pub fn all_together(spans: [Span]) -> Group {
-  claim result.stays == spans.map(span => span.stay)
+pub fn Group.stays(self) -> List<Stay> { @spans.map(span => span.stay) }
+pub fn Group.dates(self) -> List<Dates> { @spans.map(span => span.dates) }
 
-  Group { title: "All plans", stays: spans.map(span => span.stay) }
+pub fn all_together(spans: [read Span]) -> Group {
+  claim result.spans == spans
+
+  Group { title: "All plans", spans: spans }
 }
 
 fn plan_title(plan: Str) -> Text {
@@ -22,44 +25,44 @@ spec fn is_in_plan(span: Span, plan: Str) -> Bool {
 }
 
 // Each plan once, as it's first spelled, in the order in which they first appear.
-spec fn plans(spans: [Span]) -> List<Text> {
+spec fn plans(spans: [read Span]) -> List<Text> {
   last = spans.last() else return []
   earlier = plans(spans[..spans.size - 1])
   if any plan in earlier { is_in_plan(last, plan) } { earlier } else { earlier + [last.plan] }
 }
 
-spec fn stays_in_plan(spans: [Span], plan: Str) -> List<Stay> {
-  spans.filter(span => is_in_plan(span, plan)).map(span => span.stay)
+spec fn spans_in_plan(spans: [read Span], plan: Str) -> List<read Span> {
+  spans.filter(span => is_in_plan(span, plan))
 }
 
-pub fn by_plan(spans: [Span]) -> List<Group> {
-  // Each plan has one group, under its own name, with the stays of its own spans and no others.
+pub fn by_plan(spans: [read Span]) -> List<Group> {
+  // Each plan has one group, under its own name, with its own spans and no others.
   claim result.size == plans(spans).size and every at, plan in plans(spans) {
-    result[at].title == plan_title(plan) and result[at].stays == stays_in_plan(spans, plan)
+    result[at].title == plan_title(plan) and result[at].spans == spans_in_plan(spans, plan)
   }
 
   // No span is left out, and none is in two groups.
   claim every span in spans { plans(spans).count(plan => is_in_plan(span, plan)) == 1 }
-  claim result.sum(group => group.stays.size) == spans.size
+  claim result.sum(group => group.spans.size) == spans.size
 
   var groups = List<Group>(), positions = Map<Text, Size>()
   for done, span in spans {
     spec names = plans(spans[..done])
 
     invariant groups.size == names.size
-    invariant groups.sum(group => group.stays.size) == done
+    invariant groups.sum(group => group.spans.size) == done
     invariant every at, plan in names { positions.get(unicode.name_key(plan)) == at }
     invariant every key, at in positions { at < names.size and unicode.name_key(names[at]) == key }
     invariant every earlier in spans[..done] { positions.has(unicode.name_key(earlier.plan)) }
     invariant every at, plan in names { groups[at].title == plan_title(plan) }
-    invariant every at, plan in names { groups[at].stays == stays_in_plan(spans[..done], plan) }
+    invariant every at, plan in names { groups[at].spans == spans_in_plan(spans[..done], plan) }
 
     at = positions.get_or_insert(unicode.name_key(span.plan), groups.size)
     if at == groups.size {
-      groups.push(Group { title: plan_title(span.plan), stays: [] })
+      groups.push(Group { title: plan_title(span.plan), spans: [] })
     }
 
-    groups[at].stays.push(span.stay)
+    groups[at].spans.push(span)
   }
 
   groups

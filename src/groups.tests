@@ -11,9 +11,10 @@ test "each span goes to its own plan, and one with no plan isn't lost" {
     1,annual,2026-12-30,2026-12-30,
     """
   spans = export.read(text, date("2026-12-31"), with_plans: true).roster.spans
-  expect by_plan(spans) == [
-    Group { title: "Plan Monthly", stays: [active(0, 1), active(0, 4)] },
-    Group { title: "No plan", stays: [active(0, 2)] },
-    Group { title: "Plan annual\u{fffd}", stays: [active(0, 3)] },
+  plan_groups = by_plan(spans.map(span => span))
+  expect plan_groups.map(group => (group.title, group.stays())) == [
+    ("Plan Monthly", [active(0, 1), active(0, 4)]),
+    ("No plan", [active(0, 2)]),
+    ("Plan annual\u{fffd}", [active(0, 3)]),
   ]
 }

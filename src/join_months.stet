@@ -26,6 +26,10 @@ pub fn JoinMonths.names(self) -> Text {
 }
 
 // Returns the spans that began in one of these months, in any year.
-pub fn JoinMonths.keep(self, spans: [Span]) -> List<Span> {
-  spans.filter(span => @months.has(span.dates.joined.month))
+pub fn JoinMonths.keep(self, spans: [Span]) -> List<read Span> {
+  from spans
+
+  var kept: List<read Span> = spans.map(span => span)
+  kept.retain(span => @months.has(span.dates.joined.month))
+  kept
 }

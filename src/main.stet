@@ -6,8 +6,10 @@ import ./cohort { Cohort, Months }
 import ./export { Export, Rejection }
 import ./groups { Group }
 import ./join_months { JoinMonths }
-import ./projection
+import ./observed { Observed }
+import ./projection { Projection }
 import ./report
+import ./risk
 import ./roster { Span }
 import ./weibull
 
@@ -19,6 +21,7 @@ data Options {
   months: Months = 12,  // how many months ahead to project
   by_plan: Bool,  // fit a separate shape and scale for each value in the plan column
   joined_in: JoinMonths?,  // keep only the spans that began in these months, such as 12,1
+  observed: Bool,  // check each projection against the retention observed in the records
 }
 
 Options is cli.Cli {
@@ -42,10 +45,11 @@ fn Options.cohort(self) -> Cohort? {
   Cohort.plan(try (@start else cohort.next_january(@as_of)), @months)
 }
 
-fn print_group(group: Group, new_cohort: Cohort) {
+// Returns the projection that it printed.
+fn print_group(group: Group, new_cohort: Cohort) -> Projection {
   // The group is fitted once, and its shape, scale and table all come from that fit.
   claim weibull.fit.calls.size == 1
-  claim before weibull.fit(stays) { stays == group.stays }
+  claim before weibull.fit(fitted) { fitted == group.stays() }
   claim before report.parameters(shown) { last weibull.fit returned fit and identical(fit, shown) }
   claim before projection.project(used, projected) {
     last weibull.fit returned fit and identical(fit, used) and projected == new_cohort
@@ -54,18 +58,26 @@ fn print_group(group: Group, new_cohort: Cohort) {
   claim before report.retention_table(shown) { last projection.project returned shown }
   claim if succeeds { report.parameters called and report.retention_table called }
 
-  // A group with no fit gets no shape, scale or table.
+  // A group with no fit gets no shape, scale or projection.
   claim fails == (weibull.fit failed _ or projection.project failed _)
   claim if fails {
     report.parameters never called and report.retention_table never called
   }
 
-  Console.print("\n{report.counts(group.title, group.stays)}")
-  fit = weibull.fit(group.stays)
+  stays = group.stays()
+  Console.print("\n{report.counts(group.title, stays)}")
+  fit = weibull.fit(stays)
   retention = projection.project(fit, new_cohort)
   Console.print(report.parameters(fit))
   Console.print("\nRetention of a cohort that joins on {new_cohort.start}")
   Console.print(report.retention_table(retention))
+  retention
+}
+
+fn print_observed(group: Group, as_of: Date, months: Size, retention: Projection?) {
+  records = Observed.of_tallies(risk.tally(group.dates(), as_of, months))
+  Console.print("\nRetention observed in the records")
+  Console.print(report.observed_table(records, retention))
 }
 
 fn rejection_message(rejection: Rejection) -> Text {
@@ -73,18 +85,18 @@ fn rejection_message(rejection: Rejection) -> Text {
 }
 
 // With nothing kept there are no plans, and the one empty group says why there's no fit.
-fn groups_to_fit(kept: [Span], by_plan: Bool) -> List<Group> {
-  claim result.size > 0 and result.sum(group => group.stays.size) == kept.size
+fn groups_to_fit(kept: [read Span], by_plan: Bool) -> List<Group> {
+  claim result.size > 0 and result.sum(group => group.spans.size) == kept.size
   claim if by_plan and kept.size > 0 { result == groups.by_plan(kept) }
-  claim if not by_plan {
-    result.size == 1 and result[0].stays == kept.map(span => span.stay)
-  }
+  claim if not by_plan { result.size == 1 and result[0].spans == kept }
 
   if by_plan and not kept.is_empty() { groups.by_plan(kept) } else { [groups.all_together(kept)] }
 }
 
-spec fn kept_spans(counted: [Span], options: Options) -> [Span] {
-  if options.joined_in is some(months) { months.keep(counted) } else { counted }
+fn kept_spans(counted: [Span], joined_in: JoinMonths?) -> List<read Span> {
+  from counted
+
+  if joined_in is some(months) { months.keep(counted) } else { counted.map(span => span) }
 }
 
 fn print_report(spans: Export, options: Options, new_cohort: Cohort) -> Outcome {
@@ -92,7 +104,7 @@ fn print_report(spans: Export, options: Options, new_cohort: Cohort) -> Outcome 
   claim every rejection in spans.rejections { warn(rejection_message(rejection)) called }
 
   // Each group is fitted, once, whatever became of the others.
-  spec to_fit = groups_to_fit(kept_spans(spans.roster.spans, options), options.by_plan)
+  spec to_fit = groups_to_fit(kept_spans(spans.roster.spans, options.joined_in), options.by_plan)
   claim print_group.calls.size == to_fit.size
   claim before print_group(group, projected) {
     to_fit.get(print_group.calls.size) == group and projected == new_cohort
@@ -108,20 +120,22 @@ fn print_report(spans: Export, options: Options, new_cohort: Cohort) -> Outcome 
   rejected = spans.rejections.size
   Console.print("Spans as of {spans.roster.as_of}: {counted.size} counted, {rejected} rejected")
 
-  chosen_groups = if options.joined_in is some(months) {
-    kept = months.keep(counted)
+  kept = kept_spans(counted, options.joined_in)
+  if options.joined_in is some(months) {
     set_aside = counted.size - kept.size
     Console.print("Joined in {months.names()}: {kept.size} kept, {set_aside} set aside")
-    groups_to_fit(kept, options.by_plan)
-  } else {
-    groups_to_fit(counted, options.by_plan)
   }
 
   var outcome: Outcome = if spans.rejections.is_empty() { :complete } else { :rows_rejected }
-  for group in chosen_groups {
-    print_group(group, new_cohort) catch e {
+  for group in groups_to_fit(kept, options.by_plan) {
+    retention = some(print_group(group, new_cohort)) catch e {
       warn("{group.title}: no fit: {e.message}")
       outcome = :no_fit
+      none
+    }
+
+    if options.observed {
+      print_observed(group, spans.roster.as_of, new_cohort.milestones.size, retention)
     }
   }
 

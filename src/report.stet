@@ -1,6 +1,7 @@
 // Words the results for the analyst.
 import unicode
-import ./projection { Projection }
+import ./observed { Observed }
+import ./projection { Percent, Projection }
 import ./span { Stay }
 import ./weibull { Fit }
 
@@ -39,4 +40,34 @@ pub fn retention_table(projection: Projection) -> Text {
   }
 
   unicode.format_table(rows, [:right, :left, :right, :right, :right, :right]).trim_end()
+}
+
+fn percent_cell(percent: Percent?) -> Text { percent.map(figure => "{figure}%") else "-" }
+
+// A group with no fit has no projection.
+pub fn observed_table(records: Observed, projection: Projection?) -> Text {
+  var rows: List<List<Text>> = [
+    ["Month", "At risk", "Left", "Observed", "95% low", "95% high", "Projected", "Check"],
+  ]
+  for at, month in records.months {
+    projected = projection.map(fitted => fitted.months[at].expected)
+    check = if month.estimate is some(estimate) and projected is some(figure) {
+      estimate.check(figure).label
+    } else {
+      "-"
+    }
+
+    rows.push([
+      "{at + 1}",
+      "{month.tally.at_risk}",
+      "{month.tally.left}",
+      percent_cell(month.estimate?.retained),
+      percent_cell(month.estimate?.low),
+      percent_cell(month.estimate?.high),
+      percent_cell(projected),
+      check,
+    ])
+  }
+
+  unicode.format_table(rows, List.filled(rows[0].size, unicode.Align.right)).trim_end()
 }
