@@ -21,3 +21,20 @@ test "$(grep -c 'rejected: it repeats or overlaps' err)" = 200000
 
 head -n 1000 spans.csv | "$PROGRAM" - --as-of 2026-12-31 --months 95675 > out
 tail -n 1 out | grep -F '95675  9999-12-01'
+
+# A million spans of up to 9,000 years are observed for every month that the calendar allows.
+# Visiting each span's months in turn would take some 50 billion steps.
+awk 'BEGIN {
+  print "member,joined,entered,ended"
+  for (i = 0; i < 1000000; i++) {
+    joined = sprintf("%04d-%02d-%02d", 1 + i % 97, 1 + i % 12, 1 + i % 28)
+    ended = i % 5 ? sprintf("%04d-%02d-%02d", 100 + i % 8999, 1 + i % 11, 1 + i % 27) : ""
+    print i "," joined "," joined "," ended
+  }
+}' > spans.csv
+
+timeout 30 "$PROGRAM" spans.csv --as-of 9999-12-31 --cohort 0000-01-01 --months 119999 \
+  --observed --joined-in 1,2,3,4,5,6,7,8,9,10,11 > out
+grep -F '916667 kept, 83333 set aside' out
+grep -E '^ +1 +916667 +0 +100\.0%' out
+tail -n 1 out | grep -E '^119999 +0 +0 +- +- +- '
