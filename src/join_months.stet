@@ -25,11 +25,17 @@ pub fn JoinMonths.names(self) -> Text {
   @in_order().map(month => time.month_names[month - 1]).join(", ")
 }
 
+pub spec fn JoinMonths.include(self, span: Span) -> Bool { @months.has(span.dates.joined.month) }
+
 // Returns the spans that began in one of these months, in any year.
 pub fn JoinMonths.keep(self, spans: [Span]) -> List<read Span> {
   from spans
+  claim result == spans.filter(span => @include(span))
 
-  var kept: List<read Span> = spans.map(span => span)
-  kept.retain(span => @months.has(span.dates.joined.month))
+  var kept = List<read Span>()
+  for span in spans {
+    if @months.has(span.dates.joined.month) { kept.push(span) }
+  }
+
   kept
 }

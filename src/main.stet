@@ -49,7 +49,7 @@ fn Options.cohort(self) -> Cohort? {
 fn print_group(group: Group, new_cohort: Cohort) -> Projection {
   // The group is fitted once, and its shape, scale and table all come from that fit.
   claim weibull.fit.calls.size == 1
-  claim before weibull.fit(fitted) { fitted == group.stays() }
+  claim before weibull.fit(fitted) { fitted == group.spans.map(span => span.stay) }
   claim before report.parameters(shown) { last weibull.fit returned fit and identical(fit, shown) }
   claim before projection.project(used, projected) {
     last weibull.fit returned fit and identical(fit, used) and projected == new_cohort
@@ -57,6 +57,7 @@ fn print_group(group: Group, new_cohort: Cohort) -> Projection {
 
   claim before report.retention_table(shown) { last projection.project returned shown }
   claim if succeeds { report.parameters called and report.retention_table called }
+  claim if succeeds { last projection.project returned shown and shown == result }
 
   // A group with no fit gets no shape, scale or projection.
   claim fails == (weibull.fit failed _ or projection.project failed _)
@@ -75,6 +76,18 @@ fn print_group(group: Group, new_cohort: Cohort) -> Projection {
 }
 
 fn print_observed(group: Group, as_of: Date, months: Size, retention: Projection?) {
+  // The table is of this group's own spans, beside the projection that was given.
+  claim before risk.tally(spans, day, count) {
+    spans == group.spans.map(span => span.dates) and day == as_of and count == months
+  }
+
+  claim before Observed.of_tallies(tallies) { last risk.tally returned tallies }
+  claim before report.observed_table(shown, beside) {
+    last Observed.of_tallies returned shown and beside == retention
+  }
+
+  claim report.observed_table.calls.size == 1
+
   records = Observed.of_tallies(risk.tally(group.dates(), as_of, months))
   Console.print("\nRetention observed in the records")
   Console.print(report.observed_table(records, retention))
@@ -95,6 +108,11 @@ fn groups_to_fit(kept: [read Span], by_plan: Bool) -> List<Group> {
 
 fn kept_spans(counted: [Span], joined_in: JoinMonths?) -> List<read Span> {
   from counted
+  claim if joined_in is some(months) {
+    result == counted.filter(span => months.include(span))
+  } else {
+    result == counted
+  }
 
   if joined_in is some(months) { months.keep(counted) } else { counted.map(span => span) }
 }
@@ -103,11 +121,34 @@ fn print_report(spans: Export, options: Options, new_cohort: Cohort) -> Outcome 
   // Each rejected row is named.
   claim every rejection in spans.rejections { warn(rejection_message(rejection)) called }
 
+  // Each counted span is reported as kept or as set aside.
+  claim (report.selection called) == (options.joined_in is not none)
+  claim before report.selection(months, kept_count, set_aside) {
+    options.joined_in is some(asked)
+      and identical(asked, months)
+      and kept_count == spans.roster.spans.count(span => asked.include(span))
+      and set_aside == spans.roster.spans.count(span => not asked.include(span))
+  }
+
   // Each group is fitted, once, whatever became of the others.
   spec to_fit = groups_to_fit(kept_spans(spans.roster.spans, options.joined_in), options.by_plan)
   claim print_group.calls.size == to_fit.size
   claim before print_group(group, projected) {
     to_fit.get(print_group.calls.size) == group and projected == new_cohort
+  }
+
+  // With --observed, each group ends with its own records, beside its own projection if it has one.
+  claim print_observed.calls.size == if options.observed { to_fit.size } else { 0 }
+  claim before print_observed(group, as_of, months, beside) {
+    print_group.calls.size == print_observed.calls.size + 1
+      and to_fit.get(print_observed.calls.size) == group
+      and as_of == spans.roster.as_of
+      and months == new_cohort.milestones.size
+      and if beside is some(own) {
+        last print_group returned own
+      } else {
+        not (last print_group returned _)
+      }
   }
 
   // The exit code is 0 only if nothing is missing, and a missing fit outranks a rejected row.
@@ -122,8 +163,7 @@ fn print_report(spans: Export, options: Options, new_cohort: Cohort) -> Outcome 
 
   kept = kept_spans(counted, options.joined_in)
   if options.joined_in is some(months) {
-    set_aside = counted.size - kept.size
-    Console.print("Joined in {months.names()}: {kept.size} kept, {set_aside} set aside")
+    Console.print(report.selection(months, kept.size, counted.size - kept.size))
   }
 
   var outcome: Outcome = if spans.rejections.is_empty() { :complete } else { :rows_rejected }

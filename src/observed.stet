@@ -65,6 +65,11 @@ fn percent(share: F64) -> Percent {
 }
 
 pub fn Observed.of_tallies(tallies: [Tally]) -> Observed {
+  claim result.months.map(month => month.tally) == tallies
+  claim every at, month in result.months {
+    (month.estimate is none) == tallies[..at + 1].any(tally => tally.at_risk == 0)
+  }
+
   var months = List<Observation>(), survival = Survival {}, has_gap = false
   for tally in tallies {
     if tally.at_risk == 0 { has_gap = true }
@@ -82,5 +87,9 @@ pub table Verdict | label: Str {
 }
 
 pub fn Estimate.check(self, projected: Percent) -> Verdict {
+  claim (result == :within) == (@low <= projected <= @high)
+  claim if result == :too_high { projected > @retained }
+  claim if result == :too_low { projected < @retained }
+
   if projected > @high { :too_high } else if projected < @low { :too_low } else { :within }
 }

@@ -1,9 +1,14 @@
 // Words the results for the analyst.
 import unicode
+import ./join_months { JoinMonths }
 import ./observed { Observed }
 import ./projection { Percent, Projection }
 import ./span { Stay }
 import ./weibull { Fit }
+
+pub fn selection(months: JoinMonths, kept: Int, set_aside: Int) -> Text {
+  "Joined in {months.names()}: {kept} kept, {set_aside} set aside"
+}
 
 pub fn counts(title: Str, stays: [Stay]) -> Text {
   censored = stays.count(stay => stay.is_censored)
