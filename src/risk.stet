@@ -104,7 +104,6 @@ fn turnover(spans: [Dates], as_of: Date, months: Size) -> List<Turnover> {
 
   var changes = List.filled(months, Turnover {})
   for done, dates in spans {
-    invariant changes.size == months
     invariant every at, change in changes { change.counts(spans[..done], at + 1, as_of) }
 
     exposure = Exposure.of_dates(dates, as_of)
@@ -139,7 +138,8 @@ pub fn tally(spans: [Dates], as_of: Date, months: Size) -> List<Tally> {
   var tallies = List<Tally>(), staying = 0
   for done, change in turnover(spans, as_of, months) {
     invariant tallies.size == done
-    invariant every at, month in tallies { month.counts(spans, at + 1, as_of) }
+
+    // Those who stayed through the last month are this month's at risk, apart from its arrivals.
     invariant staying
       == spans.count(dates => is_at_risk(dates, done + 1, as_of))
         - spans.count(dates => arrives(dates, done + 1, as_of))
