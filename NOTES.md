@@ -48,6 +48,7 @@ None.
 
 ### `--joined-in`
 - A month number is digits alone, so `01` is January. A sign, a space or an empty item is an error.
+- If the option is given twice, the last one wins, as with the other options.
 - Rows are counted or rejected against the whole export first, so a span that's set aside still gets
   a later row that overlaps it rejected. Setting a span aside isn't a rejection.
 - The groups, and their names and order, are those of an export that holds only the kept spans. With
