@@ -1,12 +1,14 @@
 # Notes
 
 ## Open questions about the spec
-None.
+- Should the error for a lone file that isn't an export name that file? The ticket says that the error
+  names "any file" that can't be read, but also that one file's warnings are as before. For now they
+  are as before, so `the header has no column named plan` gets a name only with several files.
 
 ## Rules that must always hold
 1. A span that ends before it starts, or before it entered the records, is rejected with its line
    number and has no effect on the fit.
-2. No span is counted twice, and none is dropped without my being told.
+2. No span is counted twice, even if it's in two files, and none is dropped without my being told.
 3. A member counts as censored exactly when no end date is given.
 4. Durations are whole days between calendar dates.
 5. The shape and scale are the most likely ones, given censoring and late entry. If the data have no
@@ -17,6 +19,9 @@ None.
 9. A span is at risk only in months that the records cover from start to finish, and leaves at most
    once.
 10. Every counted span is kept or set aside, and only kept spans are fitted or observed.
+11. With one file, the report has no `From` line, and a rejected row is named by its line alone.
+12. The files' counts add up to the totals.
+13. With several files, each rejected row is named by its own file and its line in that file.
 
 ## Other rules
 - A member may rejoin, even on the day they left. A row that has the join date of a span already
@@ -46,10 +51,19 @@ None.
 - If rounding ever made a projection break rule 6 or 7, that group would be reported as having no fit.
 - A scale or median under 0.1 days, or of a billion or more, is printed as a power of ten.
 
+### Several files
+- A row is checked against the spans counted from earlier files too. So the earlier file wins a repeat
+  or an overlap, and a file that's given twice has all of its rows rejected the second time.
+- If the span that won is in another file, the reason names that file as well as the line.
+- Reading stops at the first file that can't be read. Its error is all that's printed, with no warnings
+  for the files before it. A file with no header at all is such a file.
+- A file's counted spans include those that `--joined-in` then sets aside.
+- A control character in a file's name is replaced in the report, and escaped in a warning.
+
 ### `--joined-in`
 - A month number is digits alone, so `01` is January. A sign, a space or an empty item is an error.
 - If the option is given twice, the last one wins, as with the other options.
-- Rows are counted or rejected against the whole export first, so a span that's set aside still gets
+- Rows are counted or rejected against all of the files first, so a span that's set aside still gets
   a later row that overlaps it rejected. Setting a span aside isn't a rejection.
 - The groups, and their names and order, are those of an export that holds only the kept spans. With
   none kept, that's one empty group, "All plans", which has no fit.
@@ -64,6 +78,7 @@ None.
 - Its interval is Wilson's 95% score interval for a sample size of (1 − S) / (S × G), where G sums
   Left / (At risk × (At risk − Left)) over those months. If S is exactly 0 or 1, the size is the
   smallest At risk so far. An S that only prints as 0.0% or 100.0% isn't exactly that.
+- After a month in which all who were at risk left, S stays 0, whoever is at risk later.
 - Percentages have one decimal, and an exact half may round either way. Check compares them as printed.
 - From the first month with nobody at risk onward, Observed and its interval are `-`, and the counts
   are still given. Check is `-` if the interval or Projected is missing.
