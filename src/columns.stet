@@ -1,7 +1,7 @@
 // Finds the export's columns by their headings, and reads a span from a row's cells.
 import time { Date }
 import unicode
-import ./roster { Span }
+import ./roster { Place, Span }
 import ./rows { Row }
 import ./span { Dates, Flaw }
 
@@ -93,7 +93,7 @@ pub spec fn Columns.is_valid(self, row: Row, as_of: Date) -> Bool {
 
 // Whether the span is just what the row says.
 pub spec fn Columns.says(self, row: Row, span: Span) -> Bool {
-  span.line == row.line
+  span.place.line == row.line
     and span.member == @member_in(row)
     and span.plan == @plan_in(row)
     and @dates_in(row) == span.dates
@@ -139,10 +139,13 @@ fn read_end(cell: Str) -> Date? {
   ended
 }
 
-pub fn Columns.read_span(self, cells: [Text], line: Size, as_of: Date) -> Span fails BadRow | Flaw {
-  spec row = Row { line, cells: rows.as_bytes(cells) }
+pub fn Columns.read_span(self, cells: [Text], place: Place, as_of: Date) -> Span
+    fails BadRow | Flaw {
+  spec row = Row { line: place.line, cells: rows.as_bytes(cells) }
   claim succeeds == @is_valid(row, as_of)
-  claim if succeeds { @says(row, result) and result.is_measured(as_of) }
+  claim if succeeds {
+    @says(row, result) and result.place == place and result.is_measured(as_of)
+  }
 
   if cells.size != @count {
     fail BadRow { reason: "the row has {cells.size.with_noun("cell", "cells")}, not {@count}" }
@@ -157,5 +160,5 @@ pub fn Columns.read_span(self, cells: [Text], line: Size, as_of: Date) -> Span f
   }
 
   plan = if @plan is some(column) { trim(cells[column]) } else { "" }
-  Span { line, member, plan, dates, stay: dates.stay(as_of) }
+  Span { place, member, plan, dates, stay: dates.stay(as_of) }
 }

@@ -1,113 +1,164 @@
-// Reads the analyst's CSV export into a roster.
+// Reads the clubs' CSV exports into one roster, so that no span is counted in two of them.
 import time { Date }
 import ./columns { BadRow, Columns }
-import ./roster { AlreadyCounted, Roster }
+import ./roster { AlreadyCounted, Place, Roster }
 import ./rows { Row }
 import ./span { Flaw }
 
-pub type Export {
+pub type Exports {
   pub readonly roster: Roster,
   pub readonly rejections: List<Rejection> = [],
-  columns: Columns,
+  pub readonly files: List<File> = [],  // in the order in which they were read
 }
+  // Every row is from one of the files, and each file's counts are of its own rows.
+  claim every span in @roster.spans { span.place.file < @files.size }
+  claim every rejection in @rejections { rejection.place.file < @files.size }
+  claim every at, file in @files {
+    file.counted == @roster.spans.count(span => span.place.file == at)
+      and file.rejected == @rejections.count(rejection => rejection.place.file == at)
+  }
+
+  // The files' counts add up to the totals.
+  claim @files.sum(file => file.counted) == @roster.spans.size
+  claim @files.sum(file => file.rejected) == @rejections.size
+
+pub data File { name: Text, columns: Columns, counted: Size = 0, rejected: Size = 0 }
 
 // A row that isn't counted. The rest of the file still is.
-pub data Rejection { line: Size, reason: Text }
+pub data Rejection { place: Place, reason: Text }
 
 // The failure for a file that can't be read as an export at all.
 pub data Unreadable { reason: Text }
 
-// Each row is counted once or rejected once, under its own line, and never both.
-spec fn Export.accounts_for(self, body: [Row]) -> Bool {
-  every row in body { @mentions(row.line) == 1 }
+// Each row is counted once or rejected once, under its own file and line, and never both.
+spec fn Exports.accounts_for(self, file: Int, body: [Row]) -> Bool {
+  every row in body { @mentions(file, row.line) == 1 }
 }
 
-spec fn Export.mentions(self, line: Int) -> Int {
-  @roster.spans.count(span => span.line == line)
-    + @rejections.count(rejection => rejection.line == line)
+spec fn Exports.mentions(self, file: Int, line: Int) -> Int {
+  @roster.spans.count(span => span.place.file == file and span.place.line == line)
+    + @rejections.count(rejection => rejection.place.file == file and rejection.place.line == line)
 }
 
-spec fn Export.counts_only(self, body: [Row]) -> Bool {
+spec fn Exports.counts_only(self, file: Int, layout: Columns, body: [Row]) -> Bool {
   every span in @roster.spans {
-    any row in body { @columns.says(row, span) }
+    if span.place.file == file {
+      any row in body { layout.says(row, span) }
+    }
   }
 }
 
-spec fn Export.rejects_only_bad_rows(self, body: [Row]) -> Bool {
+spec fn Exports.rejects_only_bad_rows(self, file: Int, layout: Columns, body: [Row]) -> Bool {
   every rejection in @rejections {
-    any row in body { row.line == rejection.line and @is_bad(row) }
+    if rejection.place.file == file {
+      any row in body {
+        row.line == rejection.place.line and @is_bad(file, layout, row)
+      }
+    }
   }
 }
 
-// The row isn't valid, or it overlaps a span of its member that was counted on an earlier line.
-spec fn Export.is_bad(self, row: Row) -> Bool {
-  not @columns.is_valid(row, @roster.as_of) or any span in @roster.spans {
-    span.line < row.line
-      and span.member == @columns.member_in(row)
-      and @columns.dates_in(row) is some(dates)
+spec fn is_before(place: Place, file: Int, line: Int) -> Bool {
+  place.file < file or (place.file == file and place.line < line)
+}
+
+// The row isn't valid, or it overlaps a span of its member that was counted in an earlier file, or
+// on an earlier line of its own.
+spec fn Exports.is_bad(self, file: Int, layout: Columns, row: Row) -> Bool {
+  not layout.is_valid(row, @roster.as_of) or any span in @roster.spans {
+    is_before(span.place, file, row.line)
+      and span.member == layout.member_in(row)
+      and layout.dates_in(row) is some(dates)
       and roster.overlap(span.dates, dates)
   }
 }
 
-spec fn Export.is_all_before(self, line: Int) -> Bool {
-  (every span in @roster.spans { span.line < line })
-    and every rejection in @rejections { rejection.line < line }
+spec fn Exports.is_all_before(self, file: Int, line: Int) -> Bool {
+  (every span in @roster.spans { is_before(span.place, file, line) })
+    and every rejection in @rejections { is_before(rejection.place, file, line) }
+}
+
+// Every file is taken to have been exported on `as_of`.
+pub fn Exports.new(as_of: Date) -> Exports { Exports { roster: Roster.new(as_of) } }
+
+pub fn Exports.file_and_line(self, place: Place) -> Text {
+  "{@files[place.file].name} line {place.line}"
 }
 
 // Counts or rejects one more row.
-fn Export.add(edit self, cells: [Text], line: Size) {
-  spec row = Row { line, cells: rows.as_bytes(cells) }
-  proved require @is_all_before(line)
-  claim @columns == old @columns and @roster.as_of == old @roster.as_of
-  claim if (old self).is_bad(row) {
+fn Exports.add(edit self, cells: [Text], place: Place) {
+  spec row = Row { line: place.line, cells: rows.as_bytes(cells) }
+  proved require place.file < @files.size and @is_all_before(place.file, place.line)
+  spec layout = (old @files)[place.file].columns
+  claim @roster.as_of == old @roster.as_of
+  claim if (old self).is_bad(place.file, layout, row) {
     @roster.spans == old @roster.spans
       and @rejections.last() is some(rejection)
       and @rejections == old @rejections + [rejection]
-      and rejection.line == line
+      and rejection.place == place
   } else {
     @rejections == old @rejections
       and @roster.spans.last() is some(span)
       and @roster.spans == old @roster.spans + [span]
-      and @columns.says(row, span)
+      and span.place == place
+      and layout.says(row, span)
   }
 
-  @roster.add(@columns.read_span(cells, line, @roster.as_of)) catch e {
+  @roster.add(@files[place.file].columns.read_span(cells, place, @roster.as_of)) catch e {
     reason: Text = match e {
       BadRow(bad) => bad.reason
       Flaw(flaw) => flaw.message
-      AlreadyCounted(earlier) => "it repeats or overlaps the member's span on line {earlier.line}"
+      AlreadyCounted(earlier) => @overlap_reason(place, earlier.place)
     }
 
-    @rejections.push(Rejection { line, reason })
+    @rejections.push(Rejection { place, reason })
+    @files[place.file].rejected += 1
+    return
   }
+
+  @files[place.file].counted += 1
+}
+
+fn Exports.overlap_reason(self, rejected: Place, counted: Place) -> Text {
+  line = if counted.file == rejected.file { "line {counted.line}" } else { @file_and_line(counted) }
+  "it repeats or overlaps the member's span on {line}"
 }
 
 fn next_row(edit reader: rows.Reader) -> Bool {
   reader.next() catch e { fail Unreadable { reason: e.text() } }
 }
 
-// Reads an export that was made on `as_of`. The plan column is only read, and only required,
-// `with_plans`.
-pub fn read(bytes: [u8], as_of: Date, with_plans: Bool = false) -> Export fails Unreadable {
-  spec file = rows.of_file(bytes)
+// Reads one more file. The plan column is only read, and only required, `with_plans`. A failure can
+// leave the file partly read.
+pub fn Exports.read(edit self, name: Str, bytes: [u8], with_plans: Bool = false) fails Unreadable {
+  spec all_rows = rows.of_file(bytes)
+  spec position = old @files.size
+  claim @roster.as_of == old @roster.as_of
   claim if succeeds {
-    file.size > 0
-      and result.columns.match_header(file[0].cells, with_plans)
-      and result.roster.as_of == as_of
+    all_rows.size > 0
+      and @files.size == position + 1
+      and @files[position].name == name
+      and @files[position].columns.match_header(all_rows[0].cells, with_plans)
   }
 
-  claim if succeeds { result.accounts_for(file[1..]) }
-  claim if succeeds { result.counts_only(file[1..]) }
-  claim if succeeds { result.rejects_only_bad_rows(file[1..]) }
+  claim if succeeds { @accounts_for(position, all_rows[1..]) }
   claim if succeeds {
-    result.roster.spans.size + result.rejections.size == file.size - 1
+    @counts_only(position, @files[position].columns, all_rows[1..])
+  }
+
+  claim if succeeds {
+    @rejects_only_bad_rows(position, @files[position].columns, all_rows[1..])
+  }
+
+  claim if succeeds {
+    @files[position].counted + @files[position].rejected == all_rows.size - 1
   }
 
   // No bad row can keep the others from being read.
   claim if is_utf8(bytes)
       and rows.is_csv(bytes)
-      and file.size > 0
-      and columns.is_complete(file[0].cells, with_plans) {
+      and all_rows.size > 0
+      and columns.is_complete(all_rows[0].cells, with_plans) {
     succeeds
   }
 
@@ -116,23 +167,22 @@ pub fn read(bytes: [u8], as_of: Date, with_plans: Bool = false) -> Export fails 
   if not next_row(edit reader) { fail Unreadable { reason: "the export is empty" } }
   layout = Columns.new(reader.cells(), with_plans) catch e { fail Unreadable { reason: e.reason } }
 
-  var export = Export { roster: Roster.new(as_of), columns: layout }
+  file = @files.size
+  @files.push(File { name, columns: layout })
   spec var done = List<Row>()
   while next_row(edit reader) {
-    invariant file[1..] == done + reader.remaining()
+    invariant all_rows[1..] == done + reader.remaining()
     invariant if rows.is_csv(bytes) { reader.can_finish() }
-    invariant export.roster.spans.size + export.rejections.size == done.size
-    invariant export.is_all_before(reader.line + 1)
+    invariant @files[file].counted + @files[file].rejected == done.size
+    invariant @is_all_before(file, reader.line + 1)
     invariant every row in done { row.line <= reader.line }
-    invariant export.accounts_for(done)
-    invariant export.counts_only(done)
+    invariant @accounts_for(file, done)
+    invariant @counts_only(file, layout, done)
 
     // A bad row stays bad, as no span is ever removed.
-    invariant export.rejects_only_bad_rows(done)
+    invariant @rejects_only_bad_rows(file, layout, done)
 
-    export.add(reader.cells(), reader.line)
+    @add(reader.cells(), Place { file, line: reader.line })
     spec done = done + [reader.current()]
   }
-
-  export
 }

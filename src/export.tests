@@ -1,10 +1,10 @@
 import unicode
-import ./helpers { date }
+import ./helpers { date, read_alone }
 import ./span { Stay }
 
 const header = "member,joined,entered,ended\n"
 
-fn read_text(text: Str) -> Export { read(text, date("2026-12-31")) }
+fn read_text(text: Str) -> Exports { read_alone(text, date("2026-12-31")) }
 fn stays_in(text: Str) -> List<Stay> { read_text(text).roster.spans.map(span => span.stay) }
 
 test "columns are found by name, in a file as a spreadsheet saves it" {
@@ -39,18 +39,18 @@ test "a bad row is rejected with its line and its reason" {
     ("b,2026-01-01,2026-01-01,,", "the row has 5 cells, not 4"),
   )
   export = read_text("{header}a,2026-01-01,2026-01-01,\n{row}\nc,2026-01-01,2026-01-01,\n")
-  expect export.rejections == [Rejection { line: 3, reason }]
-  expect export.roster.spans.map(span => span.line) == [2, 4]
+  expect export.rejections == [Rejection { place: Place { file: 0, line: 3 }, reason }]
+  expect export.roster.spans.map(span => span.place.line) == [2, 4]
 }
 
 test "line numbers count blank lines, and line breaks inside a cell" {
   export = read_text("\n{header}\n\"a\nb\",2026-01-01,2026-01-01,\n,,,\nc,x,x,x\n")
-  expect export.rejections.map(rejection => rejection.line) == [7]
+  expect export.rejections.map(rejection => rejection.place.line) == [7]
 }
 
 test "a rejected row doesn't keep its correction from being counted" {
   export = read_text("{header}a,2026-02-01,2026-02-01,2025-03-01\na,2026-02-01,2026-02-01,\n")
-  expect export.roster.spans.map(span => span.line) == [3]
+  expect export.roster.spans.map(span => span.place.line) == [3]
 }
 
 test "member ids that differ only in case are two members" {
@@ -61,13 +61,17 @@ test "member ids that differ only in case are two members" {
 
 test "a repeated row isn't counted twice because a byte-order mark came with it" {
   row = "7,2026-01-01,2026-01-01,\n"
-  expect read_text("{header}{row}\u{feff}{row}").rejections
-    == [Rejection { line: 3, reason: "it repeats or overlaps the member's span on line 2" }]
+  expect read_text("{header}{row}\u{feff}{row}").rejections == [
+    Rejection {
+      place: Place { file: 0, line: 3 },
+      reason: "it repeats or overlaps the member's span on line 2",
+    },
+  ]
 }
 
 test "a member id that can't be seen is empty" {
   expect read_text("{header}\u{200b},2026-01-01,2026-01-01,\n").rejections
-    == [Rejection { line: 2, reason: "member is empty" }]
+    == [Rejection { place: Place { file: 0, line: 2 }, reason: "member is empty" }]
 }
 
 // What a spreadsheet, a web page or a joined file can leave beside a cell's text.
@@ -102,8 +106,9 @@ test "exports that look the same are read the same" (paddings: List<Padding>) {
     cell.insert(if padding.in_front { 0 } else { cell.size }, padding.unseen.written)
   }
 
-  plain = read(lines.join("\n"), date("2026-12-31"), with_plans: true)
-  padded = read(cells.map(row => row.join(",")).join("\n"), date("2026-12-31"), with_plans: true)
+  plain = read_alone(lines.join("\n"), date("2026-12-31"), with_plans: true)
+  padded =
+    read_alone(cells.map(row => row.join(",")).join("\n"), date("2026-12-31"), with_plans: true)
   expect padded.roster.spans == plain.roster.spans
   expect padded.rejections == plain.rejections
 }
@@ -131,7 +136,9 @@ test "a file that isn't an export is refused whole" {
     reason: "a quote isn't closed, on line 2",
   }
 
-  expect read([0xff], date("2026-12-31")) fails Unreadable { reason: "the export isn't UTF-8 text" }
+  expect read_alone([0xff], date("2026-12-31")) fails Unreadable {
+    reason: "the export isn't UTF-8 text",
+  }
 }
 
 // The export is made on the 8th, so the 9th is after it. With so few values, rows often clash.
@@ -170,7 +177,44 @@ test "every row is counted or rejected, as in a plain model" (memberships: List<
     })
   }
 
-  export = read(header + memberships.map(row => row.csv_line()).join(""), date("2026-03-08"))
+  export = read_alone(header + memberships.map(row => row.csv_line()).join(""), date("2026-03-08"))
   expect export.roster.spans.map(span => span.stay) == stays
-  expect export.rejections.map(rejection => Int(rejection.line)) == rejected_lines
+  expect export.rejections.map(rejection => Int(rejection.place.line)) == rejected_lines
+}
+
+fn read_files(files: [(Str, Str)]) -> Exports {
+  var exports = Exports.new(date("2026-12-31"))
+  for (name, text) in files { exports.read(name, text) }
+  exports
+}
+
+fn Exports.counts(self) -> List<(Int, Int)> { @files.map(file => (file.counted, file.rejected)) }
+
+test "each file has its own header, lines and counts" {
+  exports = read_files([
+    ("north", "{header}a,2026-12-01,2026-12-01,\nb,x,x,\n"),
+    ("new", header),
+    ("south", "ended,club,entered,member,joined\n\n2026-01-31,S,2026-01-11,c,2026-01-01\n"),
+  ])
+  expect exports.roster.spans.map(span => (exports.file_and_line(span.place), span.stay)) == [
+    ("north line 2", Stay { entry_day: 0, last_day: 30, is_censored: true }),
+    ("south line 3", Stay { entry_day: 10, last_day: 30, is_censored: false }),
+  ]
+  expect exports.rejections.map(row => exports.file_and_line(row.place)) == ["north line 3"]
+  expect exports.counts() == [(1, 1), (0, 0), (1, 0)]
+}
+
+test "a span in two files is counted in the first, which the reason names" {
+  exports = read_files([
+    ("north", "{header}\n\na,2026-01-01,2026-01-01,2026-06-01\n"),
+    (
+      "south",
+      "{header}a,2026-05-31,2026-05-31,\na,2026-06-01,2026-06-01,\na,2026-07-01,2026-07-01,",
+    ),
+  ])
+  expect exports.rejections.map(row => (exports.file_and_line(row.place), row.reason)) == [
+    ("south line 2", "it repeats or overlaps the member's span on north line 4"),
+    ("south line 4", "it repeats or overlaps the member's span on line 3"),
+  ]
+  expect exports.counts() == [(1, 0), (1, 2)]
 }

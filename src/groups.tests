@@ -1,5 +1,4 @@
-import ./export
-import ./helpers { active, date }
+import ./helpers { active, date, read_alone }
 
 test "each span goes to its own plan, and one with no plan isn't lost" {
   text = """
@@ -10,7 +9,7 @@ test "each span goes to its own plan, and one with no plan isn't lost" {
     4, MONTHLY ,2026-12-27,2026-12-27,
     1,annual,2026-12-30,2026-12-30,
     """
-  spans = export.read(text, date("2026-12-31"), with_plans: true).roster.spans
+  spans = read_alone(text, date("2026-12-31"), with_plans: true).roster.spans
   plan_groups = by_plan(spans.map(span => span))
   expect plan_groups.map(group => (group.title, group.stays())) == [
     ("Plan Monthly", [active(0, 1), active(0, 4)]),

@@ -1,8 +1,15 @@
 import random
 import time { Date }
+import ./export { Exports }
 import ./span { Stay }
 
 pub fn date(text: Str) -> Date { Date.parse(text) else panic("a test's date is valid") }
+
+pub fn read_alone(bytes: [u8], as_of: Date, with_plans: Bool = false) -> Exports {
+  var exports = Exports.new(as_of)
+  exports.read("spans.csv", bytes, with_plans)
+  exports
+}
 
 pub fn left(entry_day: Int, last_day: Int) -> Stay {
   Stay { entry_day, last_day, is_censored: false }

@@ -1,5 +1,4 @@
-import ./export
-import ./helpers { date }
+import ./helpers { date, read_alone }
 
 fn chosen(text: Str) -> JoinMonths {
   JoinMonths.read(text) else panic("a test's months are valid")
@@ -28,7 +27,7 @@ test "a span is kept by the month of its join date, in any year, and by no other
     c,2026-02-01,2026-02-01,
     d,2019-01-31,2025-06-01,
     """
-  spans = export.read(text, date("2026-12-31")).roster.spans
+  spans = read_alone(text, date("2026-12-31")).roster.spans
   expect chosen("1").keep(spans).map(span => span.member) == ["b", "d"]
   expect chosen("2,12").keep(spans).map(span => span.member) == ["a", "c"]
   expect chosen("6").keep(spans).is_empty()

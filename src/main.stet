@@ -3,7 +3,7 @@ import io
 import system
 import time { Date }
 import ./cohort { Cohort, Months }
-import ./export { Export, Rejection }
+import ./export { Exports, Rejection }
 import ./groups { Group }
 import ./join_months { JoinMonths }
 import ./observed { Observed }
@@ -94,7 +94,7 @@ fn print_observed(group: Group, as_of: Date, months: Size, retention: Projection
 }
 
 fn rejection_message(rejection: Rejection) -> Text {
-  "line {rejection.line} rejected: {rejection.reason}"
+  "line {rejection.place.line} rejected: {rejection.reason}"
 }
 
 // With nothing kept there are no plans, and the one empty group says why there's no fit.
@@ -117,7 +117,7 @@ fn kept_spans(counted: [Span], joined_in: JoinMonths?) -> List<read Span> {
   if joined_in is some(months) { months.keep(counted) } else { counted.map(span => span) }
 }
 
-fn print_report(spans: Export, options: Options, new_cohort: Cohort) -> Outcome {
+fn print_report(spans: Exports, options: Options, new_cohort: Cohort) -> Outcome {
   // Each rejected row is named.
   claim every rejection in spans.rejections { warn(rejection_message(rejection)) called }
 
@@ -184,22 +184,22 @@ fn print_report(spans: Export, options: Options, new_cohort: Cohort) -> Outcome 
 
 fn run(options: Options, new_cohort: Cohort) -> Outcome {
   // The whole input is read as an export, in the way that the options ask.
-  claim before export.read(input, as_of, with_plans) {
+  claim before Exports.read(into, _, input, with_plans) {
     last io.Reader.read_all returned bytes
       and bytes == input
-      and as_of == options.as_of
+      and into.roster.as_of == options.as_of
       and with_plans == options.by_plan
   }
 
   // The report is of the export that was read, and it decides the exit code.
   claim before print_report(reported, asked, projected) {
-    last export.read returned spans
-      and identical(spans, reported)
+    last Exports.read returned _
+      and reported.files.size == 1
       and identical(asked, options)
       and projected == new_cohort
   }
 
-  claim after export.read returned _ { print_report called }
+  claim after Exports.read returned _ { print_report called }
   claim every print_report returned outcome { result == outcome }
   claim print_report called or result.exit_code == 2
 
@@ -208,7 +208,8 @@ fn run(options: Options, new_cohort: Cohort) -> Outcome {
     return :unreadable
   }
 
-  spans = export.read(bytes, options.as_of, with_plans: options.by_plan) catch e {
+  var spans = Exports.new(options.as_of)
+  spans.read(options.file.text(), bytes, with_plans: options.by_plan) catch e {
     warn(e.reason)
     return :unreadable
   }

@@ -2,11 +2,14 @@
 import time { Date }
 import ./span { Dates, Stay }
 
-// A row of the export whose dates are in order.
-pub data Span { line: Size, member: Text, plan: Text, dates: Dates, stay: Stay }
+// Where a row is: the position of its file among those that were read, and its line in that file.
+pub data Place { file: Size, line: Size }
 
-// The failure for a span that repeats or overlaps the one on `line`.
-pub data AlreadyCounted { line: Size }
+// A row of an export whose dates are in order.
+pub data Span { place: Place, member: Text, plan: Text, dates: Dates, stay: Stay }
+
+// The failure for a span that repeats or overlaps the one at `place`.
+pub data AlreadyCounted { place: Place }
 
 pub type Roster {
   pub readonly as_of: Date,  // the day of the export
@@ -68,7 +71,7 @@ pub fn Roster.add(edit self, take span: Span) fails AlreadyCounted {
     for at in own {
       counted = @spans[at]
       if not (follows(counted.dates, span.dates) or follows(span.dates, counted.dates)) {
-        fail AlreadyCounted { line: counted.line }
+        fail AlreadyCounted { place: counted.place }
       }
     }
   }

@@ -2,7 +2,13 @@ import ./helpers { date }
 
 fn span_on(line: Size, member: Str, joined: Str, ended: Str) -> Span {
   dates = Dates { joined: date(joined), entered: date(joined), ended: Date.parse(ended) }
-  Span { line, member, plan: "", dates, stay: dates.stay(date("2026-12-31")) }
+  Span {
+    place: Place { file: 0, line },
+    member,
+    plan: "",
+    dates,
+    stay: dates.stay(date("2026-12-31")),
+  }
 }
 
 fn roster_with_ann() -> Roster {
@@ -22,7 +28,10 @@ test "a repeat or an overlap is refused, with the line that was counted" {
     ("2025-01-01", ""),
     ("2025-04-01", "2025-04-01"),
   )
-  expect roster.add(span_on(3, "ann", joined, ended)) fails AlreadyCounted { line: 2 }
+  expect roster.add(span_on(3, "ann", joined, ended)) fails AlreadyCounted {
+    place: Place { file: 0, line: 2 },
+  }
+
   expect roster.spans.size == 1
 }
 
@@ -30,8 +39,10 @@ test "a member may rejoin on the day they left, and spans may come in any order"
   var roster = roster_with_ann()
   roster.add(span_on(3, "ann", "2025-06-01", ""))
   roster.add(span_on(4, "ann", "2024-01-01", "2025-03-01"))
-  expect roster.spans.map(span => span.line) == [2, 3, 4]
-  expect roster.add(span_on(5, "ann", "2026-01-01", "")) fails AlreadyCounted { line: 3 }
+  expect roster.spans.map(span => span.place.line) == [2, 3, 4]
+  expect roster.add(span_on(5, "ann", "2026-01-01", "")) fails AlreadyCounted {
+    place: Place { file: 0, line: 3 },
+  }
 }
 
 test "two members with the same dates are both counted" {
