@@ -13,19 +13,21 @@ import ./risk
 import ./roster { Span }
 import ./weibull
 
-// Fits a Weibull retention model to a CSV export of membership spans.
+type Files = List<cli.FileOrDash> where it.size > 0
+
+// Fits a Weibull retention model to one or more CSV exports of membership spans.
 data Options {
-  file: cli.FileOrDash,  // has the columns member, joined, entered and ended; - is standard input
+  files: Files,  // each has the columns member, joined, entered and ended; - is standard input
   as_of: Date,  // the day of the export, up to which active members are known to have stayed
   start: Date?,  // the day on which the new cohort joins (default: the next 1 January)
   months: Months = 12,  // how many months ahead to project
   by_plan: Bool,  // fit a separate shape and scale for each value in the plan column
   joined_in: JoinMonths?,  // keep only the spans that began in these months, such as 12,1
   observed: Bool,  // check each projection against the retention observed in the records
-}
+} where files.count(file => file.file() is none) <= 1, "only one FILE can be -"
 
 Options is cli.Cli {
-  file as "FILE",
+  files as "FILE",
   as_of as "--as-of DATE",
   start as "--cohort DATE",
   months as "--months N",
@@ -93,8 +95,10 @@ fn print_observed(group: Group, as_of: Date, months: Size, retention: Projection
   Console.print(report.observed_table(records, retention))
 }
 
-fn rejection_message(rejection: Rejection) -> Text {
-  "line {rejection.place.line} rejected: {rejection.reason}"
+fn rejection_message(spans: Exports, rejection: Rejection) -> Text {
+  place = rejection.place
+  line = if spans.files.size > 1 { spans.file_and_line(place) } else { "line {place.line}" }
+  "{line} rejected: {rejection.reason}"
 }
 
 // With nothing kept there are no plans, and the one empty group says why there's no fit.
@@ -119,7 +123,7 @@ fn kept_spans(counted: [Span], joined_in: JoinMonths?) -> List<read Span> {
 
 fn print_report(spans: Exports, options: Options, new_cohort: Cohort) -> Outcome {
   // Each rejected row is named.
-  claim every rejection in spans.rejections { warn(rejection_message(rejection)) called }
+  claim every rejection in spans.rejections { warn(rejection_message(spans, rejection)) called }
 
   // Each counted span is reported as kept or as set aside.
   claim (report.selection called) == (options.joined_in is not none)
@@ -155,11 +159,14 @@ fn print_report(spans: Exports, options: Options, new_cohort: Cohort) -> Outcome
   claim result.exit_code
     == if print_group failed _ { 3 } else if spans.rejections.size > 0 { 1 } else { 0 }
 
-  for rejection in spans.rejections { warn(rejection_message(rejection)) }
+  for rejection in spans.rejections { warn(rejection_message(spans, rejection)) }
 
   counted = spans.roster.spans
   rejected = spans.rejections.size
   Console.print("Spans as of {spans.roster.as_of}: {counted.size} counted, {rejected} rejected")
+  if spans.files.size > 1 {
+    for file in spans.files { Console.print(report.file_counts(file)) }
+  }
 
   kept = kept_spans(counted, options.joined_in)
   if options.joined_in is some(months) {
@@ -194,24 +201,29 @@ fn run(options: Options, new_cohort: Cohort) -> Outcome {
   // The report is of the export that was read, and it decides the exit code.
   claim before print_report(reported, asked, projected) {
     last Exports.read returned _
-      and reported.files.size == 1
+      and reported.files.size == options.files.size
       and identical(asked, options)
       and projected == new_cohort
   }
 
-  claim after Exports.read returned _ { print_report called }
+  claim print_report called
+    or Exports.read failed _
+    or io.reader_or_stdin failed _
+    or io.Reader.read_all failed _
   claim every print_report returned outcome { result == outcome }
   claim print_report called or result.exit_code == 2
 
-  bytes = io.reader_or_stdin(options.file.path()).read_all() catch e {
-    warn("{e}")
-    return :unreadable
-  }
-
   var spans = Exports.new(options.as_of)
-  spans.read(options.file.text(), bytes, with_plans: options.by_plan) catch e {
-    warn(e.reason)
-    return :unreadable
+  for file in options.files {
+    bytes = io.reader_or_stdin(file.path()).read_all() catch e {
+      warn("{e}")
+      return :unreadable
+    }
+
+    spans.read(file.text(), bytes, with_plans: options.by_plan) catch e {
+      warn(if options.files.size > 1 { "{file.text()}: {e.reason}" } else { e.reason })
+      return :unreadable
+    }
   }
 
   print_report(spans, options, new_cohort)

@@ -455,3 +455,232 @@ test "with no span kept, there's one empty group" with scenarios {
       }
   })
 }
+
+const north = """
+  member,plan,joined,entered,ended
+  101,Annual,2022-03-15,2025-01-01,active
+  102,Annual,2024-06-01,2025-01-01,2025-09-30
+  103,monthly,2025-01-06,2025-01-06,2025-02-06
+  104,monthly,2026-01-02,2026-01-02,2026-04-02
+
+  """
+
+const south = """
+  ended,joined,club,member,entered,plan
+  2026-03-10,2025-09-10,South,201,2025-09-10,Monthly
+  ,2026-01-20,South,202,2026-01-20,Monthly
+  2026-02-10,2025-02-10,South,203,2025-02-10,annual
+  active,2025-01-12,South,204,2025-01-12,annual
+  2026-08-05,2026-06-05,South,205,2026-06-05,Monthly
+
+  """
+
+const north_with_bad_row = north + "105,monthly,2024-02-01,2025-01-01,2024-11-01\n"
+
+fn with_files(files: [(Str, [u8])], scene: fn()) {
+  scenarios.run(main, autostart: false, files: files, scene)
+}
+
+test "files whose columns differ give one report, with a line for each" with scenarios {
+  stdout = """
+    Spans as of 2026-12-31: 9 counted, 0 rejected
+    From north.csv: 4 counted, 0 rejected
+    From south.csv: 5 counted, 0 rejected
+
+    All plans: 6 ended, 3 active (censored), 2 entered late
+    Shape        0.713
+    Scale        410.6 days
+    Median stay  245.7 days
+
+    Retention of a cohort that joins on 2027-01-01
+    Month  Date        Days  Retained  95% low  95% high
+        1  2027-02-01    31     85.4%    48.8%     96.6%
+        2  2027-03-01    59     77.8%    40.8%     93.2%
+        3  2027-04-01    90     71.3%    34.9%     89.7%
+
+    """
+  with_files([("north.csv", north), ("south.csv", south)], () => {
+    expect run_command("north.csv south.csv --as-of 2026-12-31 --months 3")
+      == CommandResult { stdout }
+  })
+}
+
+test "the order of the files decides the order and spelling of the plans" with scenarios {
+  stdout = """
+    Spans as of 2026-12-31: 9 counted, 0 rejected
+    From south.csv: 5 counted, 0 rejected
+    From north.csv: 4 counted, 0 rejected
+
+    Plan Monthly: 4 ended, 1 active (censored), 0 entered late
+    Shape        1.040
+    Scale        177.6 days
+    Median stay  124.8 days
+
+    Retention of a cohort that joins on 2027-01-01
+    Month  Date        Days  Retained  95% low  95% high
+        1  2027-02-01    31     85.0%    37.1%     97.4%
+        2  2027-03-01    59     72.8%    27.9%     92.4%
+
+    Plan annual: 2 ended, 2 active (censored), 2 entered late
+    Shape        0.982
+    Scale        1039.8 days
+    Median stay  715.9 days
+
+    Retention of a cohort that joins on 2027-01-01
+    Month  Date        Days  Retained  95% low  95% high
+        1  2027-02-01    31     96.9%     5.4%    100.0%
+        2  2027-03-01    59     94.2%     6.9%     99.9%
+
+    """
+  with_files([("north.csv", north), ("south.csv", south)], () => {
+    expect run_command("south.csv north.csv --as-of 2026-12-31 --months 2 --by-plan")
+      == CommandResult { stdout }
+  })
+}
+
+test "with several files, a rejected row is named by its own file and line" with scenarios {
+  south_with_bad_row = """
+    ended,joined,club,member,entered,plan
+    2026-03-10,2025-09-10,South,201,2025-09-10,Monthly
+
+    2026-05-01,2026-06-01,South,206,2026-06-01,Monthly
+    ,2026-01-20,South,202,2026-01-20,Monthly
+
+    """
+  stdout = """
+    Spans as of 2026-12-31: 6 counted, 2 rejected
+    From north.csv: 4 counted, 1 rejected
+    From clubs/south.csv: 2 counted, 1 rejected
+
+    All plans: 4 ended, 2 active (censored), 2 entered late
+    Shape        0.660
+    Scale        302.5 days
+    Median stay  173.6 days
+
+    Retention of a cohort that joins on 2027-01-01
+    Month  Date        Days  Retained  95% low  95% high
+        1  2027-02-01    31     80.1%    29.0%     96.1%
+        2  2027-03-01    59     71.2%    22.7%     92.5%
+
+    """
+  with_files([("north.csv", north_with_bad_row), ("clubs/south.csv", south_with_bad_row)], () => {
+    expect run_command("north.csv clubs/south.csv --as-of 2026-12-31 --months 2") == CommandResult {
+      exit_code: 1,
+      stdout,
+      stderr: "churn: north.csv line 6 rejected: the span ends before its entry into the records\n"
+        + "churn: clubs/south.csv line 4 rejected: the span ends before it starts\n",
+    }
+  })
+}
+
+test "a file may be just a header, or standard input, and the options cover them all"
+    with scenarios {
+  stdout = """
+    Spans as of 2026-12-31: 9 counted, 0 rejected
+    From north.csv: 4 counted, 0 rejected
+    From new.csv: 0 counted, 0 rejected
+    From -: 5 counted, 0 rejected
+    Joined in January: 4 kept, 5 set aside
+
+    All plans: 2 ended, 2 active (censored), 0 entered late
+    Shape        0.550
+    Scale        829.7 days
+    Median stay  425.9 days
+
+    Retention of a cohort that joins on 2027-01-01
+    Month  Date        Days  Retained  95% low  95% high
+        1  2027-02-01    31     84.9%    26.3%     98.0%
+        2  2027-03-01    59     79.1%    24.4%     96.2%
+        3  2027-04-01    90     74.5%    22.2%     94.4%
+
+    Retention observed in the records
+    Month  At risk  Left  Observed  95% low  95% high  Projected   Check
+        1        4     1     75.0%    30.1%     95.4%      84.9%  within
+        2        3     0     75.0%    30.1%     95.4%      79.1%  within
+        3        3     1     50.0%    15.0%     85.0%      74.5%  within
+
+    """
+  with_files([("north.csv", north), ("new.csv", "Member,Plan,Joined,Entered,Ended\n")], () => {
+    arguments = "north.csv new.csv - --as-of 2026-12-31 --months 3 --joined-in 1 --observed"
+    expect run_command(arguments, input: south) == CommandResult { stdout }
+  })
+}
+
+test "a lone file isn't named in the report or the warnings" with scenarios {
+  stdout = """
+    Spans as of 2026-12-31: 4 counted, 1 rejected
+
+    All plans: 3 ended, 1 active (censored), 2 entered late
+    Shape        0.528
+    Scale        127.8 days
+    Median stay  63.8 days
+
+    Retention of a cohort that joins on 2027-01-01
+    Month  Date        Days  Retained  95% low  95% high
+        1  2027-02-01    31     62.3%     5.9%     92.4%
+
+    """
+  with_files([("north.csv", north_with_bad_row)], () => {
+    expect run_command("north.csv --as-of 2026-12-31 --months 1") == CommandResult {
+      exit_code: 1,
+      stdout,
+      stderr: "churn: line 6 rejected: the span ends before its entry into the records\n",
+    }
+  })
+}
+
+test "the first file that can't be read is named, and nothing else is printed" with scenarios {
+  east = "member,joined,entered,ended\n301,2026-02-01,2026-02-01,2026-07-01\n"
+  (arguments, error) = each(
+    ("east.csv --by-plan", "east.csv: the header has no column named plan"),
+    ("west.csv", "\"west.csv\": no such file or folder"),
+    ("./clubs//west.csv - east.csv", "\"./clubs//west.csv\": no such file or folder"),
+    ("- west.csv", "-: the export is empty"),
+    ("cut.csv east.csv", "cut.csv: a quote isn't closed, on line 7"),
+  )
+  first = each(north, north_with_bad_row)
+  with_files([("north.csv", first), ("east.csv", east), ("cut.csv", south + "\"")], () => {
+    expect run_command("north.csv {arguments} --as-of 2026-12-31")
+      == CommandResult { exit_code: 2, stderr: "churn: {error}\n" }
+  })
+}
+
+test "the command line needs a file, and can't have a second -" with scenarios {
+  (files, error) = each(
+    ("", "too few arguments for FILE...: expected at least 1"),
+    ("- -", "only one FILE can be -"),
+    ("- spans.csv -- -", "only one FILE can be -"),
+  )
+  with_tool(() => {
+    expect run_command("--as-of 2026-12-31 {files}", input: small_export)
+      == CommandResult { exit_code: 2, stderr: "churn: {error} (see --help)\n" }
+  })
+}
+
+test "a file that's given twice is counted once" with scenarios {
+  with_tool(() => {
+    warnings = [2, 3, 4, 5, 6, 7].map(line => {
+      "churn: spans.csv line {line} rejected: "
+        + "it repeats or overlaps the member's span on spans.csv line {line}\n"
+    })
+
+    expect run_command("spans.csv spans.csv --as-of 2026-12-31 --months 3") == CommandResult {
+      exit_code: 1,
+      stdout: small_report.replace(
+        "0 rejected\n",
+        "6 rejected\nFrom spans.csv: 6 counted, 0 rejected\nFrom spans.csv: 0 counted, 6 rejected\n",
+      ),
+      stderr: warnings.join(""),
+    }
+  })
+}
+
+test "a file's name is printed as it was given, but can't add a line" with scenarios {
+  with_files([("Süd club.csv", south), ("a\nb", north_with_bad_row)], () => {
+    result = run_command("'./Süd club.csv' 'a\nb' --as-of 2026-12-31")
+    expect result.stdout.lines()[1..3]
+      == ["From ./Süd club.csv: 5 counted, 0 rejected", "From a\u{fffd}b: 4 counted, 1 rejected"]
+    expect result.stderr
+      == "churn: a\\x0ab line 6 rejected: the span ends before its entry into the records\n"
+  })
+}

@@ -1,10 +1,17 @@
 // Words the results for the analyst.
+import printf
 import unicode
+import ./export { File }
 import ./join_months { JoinMonths }
 import ./observed { Observed }
 import ./projection { Percent, Projection }
 import ./span { Stay }
 import ./weibull { Fit }
+
+pub fn file_counts(file: File) -> Text {
+  name = printf.replace_control_chars(file.name)
+  "From {name}: {file.counted} counted, {file.rejected} rejected"
+}
 
 pub fn selection(months: JoinMonths, kept: Int, set_aside: Int) -> Text {
   "Joined in {months.names()}: {kept} kept, {set_aside} set aside"
