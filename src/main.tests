@@ -684,3 +684,57 @@ test "a file's name is printed as it was given, but can't add a line" with scena
       == "churn: a\\x0ab line 6 rejected: the span ends before its entry into the records\n"
   })
 }
+
+// The export is made on the 8th, so the 9th is after it. With so few values, rows often clash.
+type DayOfMonth = Int where 1 <= it <= 9
+type MemberId = Int where 1 <= it <= 4
+type Plan = annual | monthly
+data Membership { member: MemberId, plan: Plan, joined: DayOfMonth, ended: DayOfMonth? }
+data Club { first_column: u8, memberships: List<Membership> }
+
+fn Membership.cells(self) -> List<Text> {
+  joined = "2026-03-0{@joined}"
+  ["{@member}", "{@plan.name}", joined, joined, @ended.map(day => "2026-03-0{day}") else ""]
+}
+
+fn Club.csv(self) -> Text {
+  header: List<Text> = ["member", "plan", "joined", "entered", "ended"]
+  turn = @first_column % 5
+  rows = [header] + @memberships.map(row => row.cells())
+  rows.map(cells => (cells[turn..] + cells[..turn]).join(",") + "\n").join("")
+}
+
+// The line of each rejected row, from the warnings about a lone file.
+fn rejected_lines(stderr: Str) -> List<Int> {
+  stderr.lines()
+    .filter_map(warning => (try warning.strip_prefix("churn: line ")).cut(' ').0.to_int())
+}
+
+test "several files give the report that pasting them together would" (
+  first: Club,
+  second: Club,
+  third: Club,
+) with scenarios {
+  clubs = [("a", first), ("b", second), ("c", third)]
+  pasted = Club { first_column: 0, memberships: clubs.flat_map(((_, club)) => club.memberships) }
+  options = "--as-of 2026-03-08 --months 1 --by-plan --observed"
+  with_files([("a", first.csv()), ("b", second.csv()), ("c", third.csv())], () => {
+    together = run_command("- {options}", input: pasted.csv())
+    var from_lines = "", places = List<Text>(), rows_before = 0
+    for (name, club) in clubs {
+      lines = rejected_lines(together.stderr)
+        .map(line => line - rows_before)
+        .filter(line => 2 <= line <= club.memberships.size + 1)
+      counted = club.memberships.size - lines.size
+      from_lines.add("From {name}: {counted} counted, {lines.size} rejected\n")
+      for line in lines { places.push("churn: {name} line {line}") }
+      rows_before += club.memberships.size
+    }
+
+    apart = run_command("a b c {options}")
+    expect apart.exit_code == together.exit_code
+    expect apart.stdout == together.stdout.replace(" rejected\n", " rejected\n{from_lines}")
+    warnings = apart.stderr.lines().filter(warning => warning.contains(" rejected: "))
+    expect warnings.map(warning => "{warning.cut_text(" rejected: ").0}") == places
+  })
+}

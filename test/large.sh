@@ -19,6 +19,20 @@ grep -F '200000 counted, 200000 rejected' out
 test "$(grep -c '^Median stay' out)" = 7
 test "$(grep -c 'rejected: it repeats or overlaps' err)" = 200000
 
+# The same rows as the exports of 2,000 clubs, of which the second thousand repeat the first.
+mkdir clubs
+awk 'NR == 1 { header = $0; next }
+  (NR - 2) % 200 == 0 { close(club); club = sprintf("clubs/%04d", (NR - 2) / 200); print header > club }
+  { print > club }' spans.csv
+
+code=0
+"$PROGRAM" clubs/* --as-of 2026-12-31 --by-plan > chain 2> err || code=$?
+test "$code" = 1
+grep -v '^From ' chain | cmp - out
+test "$(grep -c '^From clubs/0...: 200 counted, 0 rejected$' chain)" = 1000
+test "$(grep -c '^From clubs/1...: 0 counted, 200 rejected$' chain)" = 1000
+tail -n 1 err | grep '^churn: clubs/1999 line 201 rejected: .* on clubs/0999 line 201$'
+
 head -n 1000 spans.csv | "$PROGRAM" - --as-of 2026-12-31 --months 95675 > out
 tail -n 1 out | grep -F '95675  9999-12-01'
 
