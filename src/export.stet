@@ -104,6 +104,14 @@ fn Exports.add(edit self, cells: [Text], place: Place) {
       and layout.says(row, span)
   }
 
+  // This row is now mentioned once, and no other row's mentions change.
+  claim @mentions(place.file, place.line) == 1
+  claim every line: Int {
+    if line != place.line {
+      @mentions(place.file, line) == (old self).mentions(place.file, line)
+    }
+  }
+
   @roster.add(@files[place.file].columns.read_span(cells, place, @roster.as_of)) catch e {
     reason: Text = match e {
       BadRow(bad) => bad.reason
@@ -154,6 +162,10 @@ pub fn Exports.read(edit self, name: Str, bytes: [u8], with_plans: Bool = false)
     @files[position].counted + @files[position].rejected == all_rows.size - 1
   }
 
+  // What the earlier files gave is left as it was, and this file's rows come after theirs.
+  claim @files.starts_with(old @files)
+  claim @roster.spans.starts_with(old @roster.spans) and @rejections.starts_with(old @rejections)
+
   // No bad row can keep the others from being read.
   claim if is_utf8(bytes)
       and rows.is_csv(bytes)
@@ -173,6 +185,11 @@ pub fn Exports.read(edit self, name: Str, bytes: [u8], with_plans: Bool = false)
   while next_row(edit reader) {
     invariant all_rows[1..] == done + reader.remaining()
     invariant if rows.is_csv(bytes) { reader.can_finish() }
+    invariant @roster.as_of == old @roster.as_of
+    invariant @files.size == file + 1 and @files.starts_with(old @files)
+    invariant @files[file].name == name and @files[file].columns == layout
+    invariant @roster.spans.starts_with(old @roster.spans)
+      and @rejections.starts_with(old @rejections)
     invariant @files[file].counted + @files[file].rejected == done.size
     invariant @is_all_before(file, reader.line + 1)
     invariant every row in done { row.line <= reader.line }

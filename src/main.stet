@@ -96,6 +96,14 @@ fn print_observed(group: Group, as_of: Date, months: Size, retention: Projection
 }
 
 fn rejection_message(spans: Exports, rejection: Rejection) -> Text {
+  // With several files, a row is named by its own file and its line in that file.
+  claim result
+    == if spans.files.size > 1 {
+      "{spans.files[rejection.place.file].name} line {rejection.place.line} rejected: {rejection.reason}"
+    } else {
+      "line {rejection.place.line} rejected: {rejection.reason}"
+    }
+
   place = rejection.place
   line = if spans.files.size > 1 { spans.file_and_line(place) } else { "line {place.line}" }
   "{line} rejected: {rejection.reason}"
@@ -124,6 +132,10 @@ fn kept_spans(counted: [Span], joined_in: JoinMonths?) -> List<read Span> {
 fn print_report(spans: Exports, options: Options, new_cohort: Cohort) -> Outcome {
   // Each rejected row is named.
   claim every rejection in spans.rejections { warn(rejection_message(spans, rejection)) called }
+
+  // With several files, each has its counts given once, in order.
+  claim report.file_counts.calls.size == if spans.files.size > 1 { spans.files.size } else { 0 }
+  claim before report.file_counts(file) { spans.files.get(report.file_counts.calls.size) == file }
 
   // Each counted span is reported as kept or as set aside.
   claim (report.selection called) == (options.joined_in is not none)
@@ -189,32 +201,49 @@ fn print_report(spans: Exports, options: Options, new_cohort: Cohort) -> Outcome
   outcome
 }
 
+spec fn reading_failed() -> Bool {
+  io.reader_or_stdin failed _ or io.Reader.read_all failed _ or Exports.read failed _
+}
+
 fn run(options: Options, new_cohort: Cohort) -> Outcome {
-  // The whole input is read as an export, in the way that the options ask.
-  claim before Exports.read(into, _, input, with_plans) {
-    last io.Reader.read_all returned bytes
+  // Each file is read once and whole, in the order given, under its own name and in the way that
+  // the options ask. It's added to the files before it.
+  claim before io.reader_or_stdin(path) {
+    options.files.get(Exports.read.calls.size) is some(file) and identical(path, file.path())
+  }
+
+  claim before Exports.read(into, name, input, with_plans) {
+    into.files.size == Exports.read.calls.size
+      and io.reader_or_stdin.calls.size == into.files.size + 1
+      and io.Reader.read_all.calls.size == into.files.size + 1
+      and options.files.get(into.files.size) is some(file)
+      and name == file.text()
+      and last io.Reader.read_all returned bytes
       and bytes == input
       and into.roster.as_of == options.as_of
       and with_plans == options.by_plan
   }
 
-  // The report is of the export that was read, and it decides the exit code.
+  // The report is of all the files, and it decides the exit code.
   claim before print_report(reported, asked, projected) {
-    last Exports.read returned _
-      and reported.files.size == options.files.size
+    reported.files.size == options.files.size
+      and Exports.read.calls.size == options.files.size
+      and reported.roster.as_of == options.as_of
       and identical(asked, options)
       and projected == new_cohort
   }
 
-  claim print_report called
-    or Exports.read failed _
-    or io.reader_or_stdin failed _
-    or io.Reader.read_all failed _
+  // There's a report unless a file can't be read.
+  claim (print_report called) != reading_failed()
   claim every print_report returned outcome { result == outcome }
   claim print_report called or result.exit_code == 2
 
   var spans = Exports.new(options.as_of)
-  for file in options.files {
+  for done, file in options.files {
+    invariant spans.files.size == done and spans.roster.as_of == options.as_of
+    invariant Exports.read.calls.size == done and io.reader_or_stdin.calls.size == done
+    invariant io.Reader.read_all.calls.size == done and not reading_failed()
+
     bytes = io.reader_or_stdin(file.path()).read_all() catch e {
       warn("{e}")
       return :unreadable
