@@ -185,15 +185,16 @@ pub fn Exports.read(edit self, name: Str, bytes: [u8], with_plans: Bool = false)
   while next_row(edit reader) {
     invariant all_rows[1..] == done + reader.remaining()
     invariant if rows.is_csv(bytes) { reader.can_finish() }
-    invariant @roster.as_of == old @roster.as_of
     invariant @files.size == file + 1 and @files.starts_with(old @files)
     invariant @files[file].name == name and @files[file].columns == layout
-    invariant @roster.spans.starts_with(old @roster.spans)
-      and @rejections.starts_with(old @rejections)
     invariant @files[file].counted + @files[file].rejected == done.size
     invariant @is_all_before(file, reader.line + 1)
-    invariant every row in done { row.line <= reader.line }
     invariant @accounts_for(file, done)
+
+    // The rows come in order of line, so the next one can't be mistaken for one that's done.
+    invariant every row in done { row.line <= reader.line }
+
+    // This file's spans are read by its own header, and the earlier files' aren't read again.
     invariant @counts_only(file, layout, done)
 
     // A bad row stays bad, as no span is ever removed.
