@@ -1,5 +1,54 @@
 # Reviews
 
+## 2027-01-07, second review, at be0684c: one small bug
+
+### Bug: a blank row isn't skipped if it holds certain invisible characters
+Line 3 here is a blank row with a left-to-right mark, U+200E, in its first cell:
+
+    printf 'member,joined,entered,ended\n1,2026-01-01,2026-01-01,2026-03-01\n\342\200\216,,,\n2,2026-01-01,2026-01-01,\n' |
+      churn - --as-of 2026-12-31
+
+- **Right answer:** `2 counted, 0 rejected`, no warning, and exit code 0. NOTES.md says "Blank rows are
+  skipped. Spaces and invisible characters around a cell's text are ignored." That's the answer without
+  the mark, or with a zero-width space in its place, and the same mark is ignored in other rows.
+- **What it did:** `2 counted, 1 rejected`, `churn: line 3 rejected: member is empty`, and exit code 1.
+- If a line with only that mark comes above the header, the export is refused, with `the header has no
+  column named member` and exit code 2. An empty line there is skipped.
+- U+200F, the soft hyphen U+00AD and U+3164 do the same. No fitted figure comes out wrong.
+
+### What I tried
+I looked where the review below didn't, and found nothing else wrong.
+- 4,000 awkward gyms against a separate 60-digit fit: fixed contracts, trials, a system that's days old,
+  one departure, and up to 20,000 tied spans at a time. All 3,205 fits matched, with their intervals for
+  130 months, and the other 795 truly have no fit. I reran 1,000 of them on the released program.
+- 1,500 simulated gyms, including small ones and closed plans with only late entrants. The interval for
+  month 12 held the true retention in 96%.
+- Some 55 command lines: huge numbers, odd dates, `--`, repeated options, and files named like options.
+- Mixed line endings, stray quotes, a cell of 40 MB, 200,000 columns, and plan names in several scripts.
+- Slow, full, closed and non-blocking streams, a file replaced during the run, and README.md's examples.
+- Ten million spans (22 s, 3.5 GB), 60,000 files (1 s), and an observed share too small for a float.
+
+### For the owner to decide
+The twelve points below still stand, and these are new. The figure is retention at month 12 for another
+2,000 simulated members, of whom 841 entered late. With a clean export that's **59.6%**.
+
+13. **Should a placeholder entry date be believed?** If the members who were loaded from the old system
+    have 1900-01-01 or their join date as `entered`, the correction for late entry is lost: 75.1%. There's
+    no warning, and Check says `within`. The only sign is `0 entered late`.
+14. **Should the report warn when the curve doesn't suit the records?** In a gym of annual contracts, where
+    about 40% leave at the first renewal, it projects 86.3% (84.7% to 87.8%), and the records show 59.2%.
+    README.md warns of renewals, but a run shows the miss only with `--observed`.
+15. **Should one mistyped year move the fit?** One more active member, who joined and entered on
+    0224-03-01, gives 56.4%, and takes the shape from 0.793 to 0.646, with no warning.
+16. **Should members who leave on the day they join weigh so much?** Forty more of them give 55.2%, where
+    the records show 58.3%.
+17. **Should entry on the day after joining empty the observed table?** If the records always lag by a day,
+    nobody is at risk in month 1. So Observed and Check are `-` throughout, with 669 at risk in month 12.
+18. **Should the warning for an unreadable end date say that it skews the figures?** Only departures are
+    lost that way. With a time of day on a quarter of the end dates, 255 rows are rejected: 64.2%.
+19. **Should plan names ignore Turkish case?** `YILLIK` and `yıllık` are fitted as two plans, as are
+    `İndirimli` and `indirimli`.
+
 ## 2027-01-07, at e48875c: no bug found
 
 ### What I tried
