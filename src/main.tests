@@ -101,6 +101,21 @@ test "the projection is for a year from next January, unless a cohort is given" 
   })
 }
 
+test "a false entry date is believed, and its sign is that too few entered late" with scenarios {
+  (first, second) = each(("1900-01-01", "1900-01-01"), ("2022-03-15", "2024-06-01"))
+  input = small_export
+    .replace("2022-03-15,2025-01-01", "2022-03-15,{first}")
+    .replace("2024-06-01,2025-01-01", "2024-06-01,{second}")
+  with_tool(() => {
+    result = run_command("- --as-of 2026-12-31", input: input)
+    expect result.exit_code == 0 and result.stderr == ""
+
+    // With the true dates, 2 entered late, and month 12 is 39.0%.
+    expect result.stdout.contains("4 ended, 2 active (censored), 0 entered late\n")
+    expect result.stdout.contains("   12  2028-01-01   365     56.2%")
+  })
+}
+
 const plan_header = "member,joined,entered,ended,plan\n"
 
 const annual_rows = """
