@@ -753,3 +753,89 @@ test "several files give the report that pasting them together would" (
     expect warnings.map(warning => "{warning.cut_text(" rejected: ").0}") == places
   })
 }
+
+test "a departure that loses to an earlier export isn't called a repeat" with scenarios {
+  june = """
+    member,plan,joined,entered,ended
+    1,monthly,2026-01-01,2026-01-01,active
+    2,monthly,2026-01-01,2026-01-01,2026-03-01
+    3,annual,2025-02-10,2025-02-10,2026-02-10
+    4,annual,2024-06-01,2025-01-01,active
+
+    """
+  december = """
+    member,plan,joined,entered,ended
+    1,monthly,2026-01-01,2026-01-01,2026-09-01
+    2,monthly,2026-01-01,2026-01-01,2026-03-01
+    3,annual,2025-02-10,2025-02-10,2026-02-10
+    4,annual,2024-06-01,2025-01-01,
+    5,monthly,2026-08-01,2026-08-01,2026-10-01
+
+    """
+  stdout = """
+    Spans as of 2026-12-31: 5 counted, 4 rejected
+    From june.csv: 4 counted, 0 rejected
+    From december.csv: 1 counted, 4 rejected
+
+    All plans: 3 ended, 2 active (censored), 1 entered late
+    Shape        0.671
+    Scale        516.2 days
+    Median stay  298.8 days
+
+    Retention of a cohort that joins on 2027-01-01
+    Month  Date        Days  Retained  95% low  95% high
+        1  2027-02-01    31     85.9%    28.5%     98.2%
+        2  2027-03-01    59     79.2%    25.2%     96.1%
+
+    """
+  stderr = """
+    churn: december.csv line 2 rejected: it has the join date of the member's span on june.csv line 2, but a different end
+    churn: december.csv line 3 rejected: it repeats or overlaps the member's span on june.csv line 3
+    churn: december.csv line 4 rejected: it repeats or overlaps the member's span on june.csv line 4
+    churn: december.csv line 5 rejected: it repeats or overlaps the member's span on june.csv line 5
+
+    """
+  with_files([("june.csv", june), ("december.csv", december)], () => {
+    expect run_command("june.csv december.csv --as-of 2026-12-31 --months 2")
+      == CommandResult { exit_code: 1, stdout, stderr }
+  })
+}
+
+test "a reason speaks of the clashing span with the earliest join date" with scenarios {
+  counted = """
+    member,plan,joined,entered,ended
+    7,monthly,2026-06-01,2026-06-01,2026-07-01
+    7,monthly,2026-01-01,2026-01-01,2026-04-01
+    8,annual,2025-02-10,2025-02-10,active
+
+    """
+  (row, reason) = each(
+    (
+      "7,monthly,2026-01-01,2026-01-01,2026-08-01",
+      "it has the join date of the member's span on line 3, but a different end",
+    ),
+    (
+      "7,monthly,2026-02-01,2026-02-01,active",
+      "it repeats or overlaps the member's span on line 3",
+    ),
+    ("8,monthly,2025-02-10,2025-03-01,", "it repeats or overlaps the member's span on line 4"),
+  )
+  stdout = """
+    Spans as of 2026-12-31: 3 counted, 1 rejected
+
+    All plans: 2 ended, 1 active (censored), 0 entered late
+    Shape        0.560
+    Scale        408.7 days
+    Median stay  212.4 days
+
+    Retention of a cohort that joins on 2027-01-01
+    Month  Date        Days  Retained  95% low  95% high
+        1  2027-02-01    31     79.0%    16.4%     97.0%
+        2  2027-03-01    59     71.3%    14.2%     94.3%
+
+    """
+  with_files([("spans.csv", "{counted}{row}\n")], () => {
+    expect run_command("spans.csv --as-of 2026-12-31 --months 2")
+      == CommandResult { exit_code: 1, stdout, stderr: "churn: line 5 rejected: {reason}\n" }
+  })
+}
