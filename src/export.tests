@@ -218,3 +218,56 @@ test "a span in two files is counted in the first, which the reason names" {
   ]
   expect exports.counts() == [(1, 0), (1, 2)]
 }
+
+// A row whose dates are in order, so that only a clash can get it rejected. Most are short, so that
+// a long one often clashes with several.
+table Length | days: Int? {
+  same_day   | 0
+  one_day    | 1
+  two_days   | 2
+  a_week     | 7
+  active     | none
+}
+
+data Visit { is_ann: Bool, joined: DayOfMonth, length: Length, says_active: Bool }
+
+fn Visit.is_member_on(self, day: Int) -> Bool { @joined <= day < @joined + (@length.days else 99) }
+
+fn Visit.clashes_with(self, other: Visit) -> Bool {
+  @is_ann == other.is_ann
+    and (@joined == other.joined or @is_member_on(other.joined) or other.is_member_on(@joined))
+}
+
+fn Visit.csv_line(self) -> Text {
+  no_end = if @says_active { "active" } else { "" }
+  ended = @length.days.map(days => "2026-03-{(@joined + days).zero_pad(2)}") else no_end
+  "{@is_ann},2026-03-0{@joined},2026-03-0{@joined},{ended}\n"
+}
+
+data Counted { visit: Visit, file: Text, line: Int }
+
+test "each clash gets its reason, as in a plain model" (june: List<Visit>, december: List<Visit>) {
+  var exports = Exports.new(date("2026-12-31")), counted = List<Counted>(), reasons = List<Text>()
+  for (file, visits) in [("june", june), ("december", december)] {
+    exports.read(file, header + visits.map(visit => visit.csv_line()).join(""))
+    for at, visit in visits {
+      clashes = counted.filter(other => visit.clashes_with(other.visit))
+      earliest = clashes.min_by(other => other.visit.joined) else {
+        counted.push(Counted { visit, file, line: at + 2 })
+        continue
+      }
+
+      in_file = if earliest.file == file { "" } else { "{earliest.file} " }
+      span = "the member's span on {in_file}line {earliest.line}"
+      reasons.push(
+        if earliest.visit.joined == visit.joined and earliest.visit.length != visit.length {
+          "it has the join date of {span}, but a different end"
+        } else {
+          "it repeats or overlaps {span}"
+        }
+      )
+    }
+  }
+
+  expect exports.rejections.map(rejection => rejection.reason) == reasons
+}

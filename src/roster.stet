@@ -46,6 +46,15 @@ spec fn is_counted_twice(a: Span, b: Span) -> Bool {
   a.member == b.member and overlap(a.dates, b.dates)
 }
 
+// Of the spans that `refused` clashes with, the one at `place` has the earliest join date.
+spec fn is_earliest_clash(spans: [Span], refused: Span, place: Place) -> Bool {
+  any named in spans {
+    named.place == place and is_counted_twice(named, refused) and every other in spans {
+      if is_counted_twice(other, refused) { named.dates.joined <= other.dates.joined }
+    }
+  }
+}
+
 // Whatever the day, a roster has a member in the gym at most once.
 pub proof fn no_day_is_counted_twice(roster: Roster, earlier: Size, later: Size, day: Date) {
   require earlier < later < roster.spans.size
@@ -66,6 +75,7 @@ pub fn Roster.add(edit self, take span: Span) fails AlreadyCounted {
   // A span is refused only if it would be counted twice, and otherwise it's added once.
   claim fails == any counted in old @spans { is_counted_twice(counted, old span) }
   claim @spans == if succeeds { old @spans + [old span] } else { old @spans }
+  claim if fails AlreadyCounted(refusal) { is_earliest_clash(@spans, old span, refusal.place) }
 
   if @positions.get(span.member) is some(own) {
     for at in own {
