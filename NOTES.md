@@ -26,8 +26,11 @@
 ## Other rules
 - A member may rejoin, even on the day they left. A row that has the join date of a span already
   counted for that member, or overlaps one, is rejected, so a rejoin on the day of a 0-day span is too.
-- Of two such rows the earlier line wins, even if they disagree about the end, so an old export placed
-  above a new one hides departures. Ids have to match exactly: `7` and `007` are two members.
+- Of two such rows the earlier line wins, even if they disagree about the end. Ids have to match
+  exactly: `7` and `007` are two members.
+- A rejected row that has the counted span's join date and a different end says so, and any other clash
+  `repeats or overlaps`. An end date differs from another date and from none, but `active` and an empty
+  cell are the same end. Of several clashing spans, the reason names the one with the earliest join date.
 - A member who leaves on the day they join has a valid span of 0 days. The likelihood alone places
   that departure at half a day.
 - A member who leaves on the day they entered the records late is a departure with no time watched.

@@ -116,7 +116,7 @@ fn Exports.add(edit self, cells: [Text], place: Place) {
     reason: Text = match e {
       BadRow(bad) => bad.reason
       Flaw(flaw) => flaw.message
-      AlreadyCounted(earlier) => @overlap_reason(place, earlier.place)
+      AlreadyCounted(earlier) => @clash_reason(place, earlier)
     }
 
     @rejections.push(Rejection { place, reason })
@@ -127,9 +127,14 @@ fn Exports.add(edit self, cells: [Text], place: Place) {
   @files[place.file].counted += 1
 }
 
-fn Exports.overlap_reason(self, rejected: Place, counted: Place) -> Text {
+fn Exports.clash_reason(self, rejected: Place, earlier: AlreadyCounted) -> Text {
+  counted = earlier.place
   line = if counted.file == rejected.file { "line {counted.line}" } else { @file_and_line(counted) }
-  "it repeats or overlaps the member's span on {line}"
+  if earlier.has_different_end {
+    "it has the join date of the member's span on {line}, but a different end"
+  } else {
+    "it repeats or overlaps the member's span on {line}"
+  }
 }
 
 fn next_row(edit reader: rows.Reader) -> Bool {

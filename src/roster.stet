@@ -9,7 +9,10 @@ pub data Place { file: Size, line: Size }
 pub data Span { place: Place, member: Text, plan: Text, dates: Dates, stay: Stay }
 
 // The failure for a span that repeats or overlaps the one at `place`.
-pub data AlreadyCounted { place: Place }
+pub data AlreadyCounted {
+  place: Place,
+  has_different_end: Bool,  // The two share a join date, but disagree about the end.
+}
 
 pub type Roster {
   pub readonly as_of: Date,  // the day of the export
@@ -46,6 +49,10 @@ spec fn is_counted_twice(a: Span, b: Span) -> Bool {
   a.member == b.member and overlap(a.dates, b.dates)
 }
 
+spec fn disagree_on_end(a: Span, b: Span) -> Bool {
+  a.member == b.member and a.dates.joined == b.dates.joined and a.dates.ended != b.dates.ended
+}
+
 // Of the spans that `refused` clashes with, the one at `place` has the earliest join date.
 spec fn is_earliest_clash(spans: [Span], refused: Span, place: Place) -> Bool {
   any named in spans {
@@ -67,7 +74,15 @@ fn follows(first: Dates, second: Dates) -> Bool {
   first.joined < second.joined and first.ended is some(ended) and ended <= second.joined
 }
 
+fn clash(a: Dates, b: Dates) -> Bool { not (follows(a, b) or follows(b, a)) }
+
 pub fn Roster.new(as_of: Date) -> Roster { Roster { as_of } }
+
+// The position of the span with the earliest join date, among those that `span` clashes with.
+fn Roster.earliest_clash(self, span: Span) -> Size? {
+  own = try @positions.get(span.member)
+  own.filter(at => clash(@spans[at].dates, span.dates)).min_by(at => @spans[at].dates.joined)
+}
 
 pub fn Roster.add(edit self, take span: Span) fails AlreadyCounted {
   proved require span.is_measured(@as_of)
@@ -77,12 +92,17 @@ pub fn Roster.add(edit self, take span: Span) fails AlreadyCounted {
   claim @spans == if succeeds { old @spans + [old span] } else { old @spans }
   claim if fails AlreadyCounted(refusal) { is_earliest_clash(@spans, old span, refusal.place) }
 
-  if @positions.get(span.member) is some(own) {
-    for at in own {
-      counted = @spans[at]
-      if not (follows(counted.dates, span.dates) or follows(span.dates, counted.dates)) {
-        fail AlreadyCounted { place: counted.place }
-      }
+  // A different end is never passed off as a repeat, whatever else the span clashes with.
+  claim if fails AlreadyCounted(refusal) {
+    refusal.has_different_end == any counted in @spans { disagree_on_end(counted, old span) }
+  }
+
+  if @earliest_clash(span) is some(at) {
+    counted = @spans[at]
+    fail AlreadyCounted {
+      place: counted.place,
+      has_different_end: counted.dates.joined == span.dates.joined
+        and counted.dates.ended != span.dates.ended,
     }
   }
 
