@@ -839,3 +839,51 @@ test "a reason speaks of the clashing span with the earliest join date" with sce
       == CommandResult { exit_code: 1, stdout, stderr: "churn: line 5 rejected: {reason}\n" }
   })
 }
+
+test "a plan isn't split by the spaces or invisible characters inside its name" with scenarios {
+  north_club = """
+    member,plan,joined,entered,ended
+    A 1,Gold Plus,2026-01-01,2026-01-01,2026-03-01
+    2,GoldPlus,2025-01-06,2025-01-06,2025-02-06
+    3,GoldPlus,2025-09-01,2025-09-01,active
+
+    """
+  south_club = """
+    member,plan,joined,entered,ended
+    A\u{a0}1,Gold\u{a0}Plus,2026-01-01,2026-01-01,2026-07-01
+    5,gold  plus,2026-01-01,2026-01-01,2026-10-01
+    6,Gold \u{200b} Plus,2026-01-01,2026-01-01,active
+    7,Gold\u{ad}Plus,2025-02-10,2025-02-10,2026-02-10
+
+    """
+  stdout = """
+    Spans as of 2026-12-31: 7 counted, 0 rejected
+    From north.csv: 3 counted, 0 rejected
+    From south.csv: 4 counted, 0 rejected
+
+    Plan Gold Plus: 3 ended, 1 active (censored), 0 entered late
+    Shape        1.496
+    Scale        283.8 days
+    Median stay  222.2 days
+
+    Retention of a cohort that joins on 2027-01-01
+    Month  Date        Days  Retained  95% low  95% high
+        1  2027-02-01    31     96.4%    32.6%     99.9%
+        2  2027-03-01    59     90.9%    29.4%     99.3%
+
+    Plan GoldPlus: 2 ended, 1 active (censored), 0 entered late
+    Shape        0.805
+    Scale        457.0 days
+    Median stay  289.8 days
+
+    Retention of a cohort that joins on 2027-01-01
+    Month  Date        Days  Retained  95% low  95% high
+        1  2027-02-01    31     89.2%    14.4%     99.3%
+        2  2027-03-01    59     82.5%    14.9%     98.1%
+
+    """
+  with_files([("north.csv", north_club), ("south.csv", south_club)], () => {
+    expect run_command("north.csv south.csv --as-of 2026-12-31 --months 2 --by-plan")
+      == CommandResult { stdout }
+  })
+}
