@@ -1,5 +1,5 @@
 import unicode
-import ./helpers { date, read_alone }
+import ./helpers { Unseen, date, read_alone }
 import ./span { Stay }
 
 const header = "member,joined,entered,ended\n"
@@ -72,21 +72,6 @@ test "a repeated row isn't counted twice because a byte-order mark came with it"
 test "a member id that can't be seen is empty" {
   expect read_text("{header}\u{200b},2026-01-01,2026-01-01,\n").rejections
     == [Rejection { place: Place { file: 0, line: 2 }, reason: "member is empty" }]
-}
-
-// What a spreadsheet, a web page or a joined file can leave beside a cell's text.
-table Unseen       | written: Str {
-  space            | " "
-  tab              | "\t"
-  no_break_space   | "\u{a0}"
-  wide_space       | "\u{3000}"
-  soft_hyphen      | "\u{ad}"
-  zero_width_space | "\u{200b}"
-  word_joiner      | "\u{2060}"
-  direction_mark   | "\u{200e}"
-  direction_end    | "\u{202c}"
-  emoji_variation  | "\u{fe0f}"
-  byte_order_mark  | "\u{feff}"
 }
 
 data Padding { line: Size, column: Size, in_front: Bool, unseen: Unseen }

@@ -1,5 +1,6 @@
 import random
 import time { Date }
+import unicode
 import ./export { Exports }
 import ./span { Stay }
 
@@ -10,6 +11,34 @@ pub fn read_alone(bytes: [u8], as_of: Date, with_plans: Bool = false) -> Exports
   exports.read("spans.csv", bytes, with_plans)
   exports
 }
+
+// What a spreadsheet, a web page or a joined file can leave in a cell.
+pub table Unseen   | written: Str | is_space: Bool {
+  space            | " "          | true
+  tab              | "\t"         | true
+  no_break_space   | "\u{a0}"     | true
+  wide_space       | "\u{3000}"   | true
+  soft_hyphen      | "\u{ad}"     | false
+  zero_width_space | "\u{200b}"   | false
+  word_joiner      | "\u{2060}"   | false
+  direction_mark   | "\u{200e}"   | false
+  direction_end    | "\u{202c}"   | false
+  emoji_variation  | "\u{fe0f}"   | false
+  byte_order_mark  | "\u{feff}"   | false
+}
+
+fn chars_with(property: Str) -> List<Char> {
+  ranges = unicode.property_ranges(property) else panic("Unicode has this property")
+  var chars = List<Char>()
+  for range in ranges.chunks(2) {
+    for code in range[0]..=range[1] { chars.push(Char.of(u32(code)) else panic("it's a character")) }
+  }
+
+  chars
+}
+
+pub fn all_spaces() -> List<Char> { chars_with("White_Space") }
+pub fn all_invisible() -> List<Char> { chars_with("Default_Ignorable_Code_Point") }
 
 pub fn left(entry_day: Int, last_day: Int) -> Stay {
   Stay { entry_day, last_day, is_censored: false }
