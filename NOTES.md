@@ -22,6 +22,8 @@
 11. With one file, the report has no `From` line, and a rejected row is named by its line alone.
 12. The files' counts add up to the totals.
 13. With several files, each rejected row is named by its own file and its line in that file.
+14. Plan names that differ only in case, invisible characters, or the kind or length of a gap between
+    words are one plan.
 
 ## Other rules
 - A member may rejoin, even on the day they left. A row that has the join date of a span already
@@ -45,8 +47,11 @@
   the export, or a different number of cells from the header. Broken quoting refuses the whole file.
 - Blank rows are skipped. Spaces and invisible characters around a cell's text are ignored.
 - Column names and plan names ignore case, but member ids don't.
-- Plans are printed in the order in which they first appear. Spans with an empty plan are fitted
-  together, as "No plan".
+- When plan names are compared, invisible characters are left out, and then any run of spaces is one
+  space. So `GoldPlus` isn't `Gold Plus`, even with a zero-width space in it. Inside a member id or a
+  column name, every character counts.
+- Plans are printed in the order in which they first appear, as they're first spelled. Spans with an
+  empty plan are fitted together, as "No plan".
 - If a month lacks the cohort's day, its last day is used. A projection can't run past the year 9999.
 - The 95% interval is symmetric in the log of the cumulative hazard.
 - If the likelihood has no maximum at a shape between 0.001 and a billion, there's no fit. Nor is

@@ -3,6 +3,7 @@ import time { Date }
 import unicode
 import ./roster { Place, Span }
 import ./rows { Row }
+import ./spacing { trim }
 import ./span { Dates, Flaw }
 
 pub data BadHeader { reason: Text }
@@ -19,11 +20,6 @@ pub type Columns {
 }
   claim @member < @count and @joined < @count and @entered < @count and @ended < @count
   claim if @plan is some(column) { column < @count }
-
-// Drops spaces, and characters that can't be seen, such as a byte-order mark, from around a cell.
-fn trim(cell: Str) -> Str {
-  unicode.trim_where(cell, char => char.is_space() or unicode.is_default_ignorable(char))
-}
 
 // Every cell of a real file is text, and within the limit on its size.
 spec fn is_headed(heading: [u8], name: Str) -> Bool {

@@ -2,6 +2,7 @@
 import printf
 import unicode
 import ./roster { Span }
+import ./spacing
 import ./span { Dates, Stay }
 
 pub data Group { title: Text, spans: List<read Span> }
@@ -19,10 +20,10 @@ fn plan_title(plan: Str) -> Text {
   if plan.is_empty() { "No plan" } else { "Plan {printf.replace_control_chars(plan)}" }
 }
 
-// Names that differ only in case are one plan.
-spec fn is_in_plan(span: Span, plan: Str) -> Bool {
-  unicode.name_key(span.plan) == unicode.name_key(plan)
-}
+// Names that differ only in case, invisible characters or the gaps between words are one plan.
+fn plan_key(name: Str) -> Text { unicode.name_key(spacing.visible_words(name)) }
+
+spec fn is_in_plan(span: Span, plan: Str) -> Bool { plan_key(span.plan) == plan_key(plan) }
 
 // Each plan once, as it's first spelled, in the order in which they first appear.
 spec fn plans(spans: [read Span]) -> List<Text> {
@@ -51,13 +52,13 @@ pub fn by_plan(spans: [read Span]) -> List<Group> {
 
     invariant groups.size == names.size
     invariant groups.sum(group => group.spans.size) == done
-    invariant every at, plan in names { positions.get(unicode.name_key(plan)) == at }
-    invariant every key, at in positions { at < names.size and unicode.name_key(names[at]) == key }
-    invariant every earlier in spans[..done] { positions.has(unicode.name_key(earlier.plan)) }
+    invariant every at, plan in names { positions.get(plan_key(plan)) == at }
+    invariant every key, at in positions { at < names.size and plan_key(names[at]) == key }
+    invariant every earlier in spans[..done] { positions.has(plan_key(earlier.plan)) }
     invariant every at, plan in names { groups[at].title == plan_title(plan) }
     invariant every at, plan in names { groups[at].spans == spans_in_plan(spans[..done], plan) }
 
-    at = positions.get_or_insert(unicode.name_key(span.plan), groups.size)
+    at = positions.get_or_insert(plan_key(span.plan), groups.size)
     if at == groups.size {
       groups.push(Group { title: plan_title(span.plan), spans: [] })
     }
