@@ -887,3 +887,36 @@ test "a plan isn't split by the spaces or invisible characters inside its name" 
       == CommandResult { stdout }
   })
 }
+
+test "a blank row with invisible characters is skipped, and takes up its line" with scenarios {
+  header = "member,joined,entered,ended\n"
+  first = "1,2026-01-01,2026-01-01,2026-03-01\n"
+  second = "2,2026-01-01,2026-01-01,\n"
+  stdout = """
+    Spans as of 2026-12-31: 2 counted, 0 rejected
+
+    All plans: 1 ended, 1 active (censored), 0 entered late
+    Shape        0.703
+    Scale        516.4 days
+    Median stay  306.5 days
+
+    Retention of a cohort that joins on 2027-01-01
+    Month  Date        Days  Retained  95% low  95% high
+        1  2027-02-01    31     87.1%     3.4%     99.4%
+        2  2027-03-01    59     80.4%     5.1%     98.4%
+
+    """
+  with_tool(() => {
+    arguments = "- --as-of 2026-12-31 --months 2"
+    expect run_command(arguments, input: "{header}{first}\u{200e},,,\n{second}")
+      == CommandResult { stdout }
+
+    input = "\u{200f}\n{header}, \u{ad},\u{3164},\n{first}\u{202a}\u{202c}\n"
+      + "\u{200e},2026-01-01,2026-01-01,\n{second}"
+    expect run_command(arguments, input: input) == CommandResult {
+      exit_code: 1,
+      stdout: stdout.replace("0 rejected", "1 rejected"),
+      stderr: "churn: line 6 rejected: member is empty\n",
+    }
+  })
+}
