@@ -3,7 +3,7 @@ import time { Date }
 import unicode
 import ./roster { Place, Span }
 import ./rows { Row }
-import ./spacing { trim }
+import ./spacing { trim, trimmed }
 import ./span { Dates, Flaw }
 
 pub data BadHeader { reason: Text }
@@ -56,10 +56,6 @@ pub spec fn Columns.match_header(self, header: [List<u8>], with_plans: Bool) -> 
     } else {
       not with_plans
     }
-}
-
-spec fn trimmed(cell: [u8]) -> [u8] {
-  if cell.size <= Size.max_items() and cell.utf8() is some(text) { trim(text).bytes } else { cell }
 }
 
 spec fn has_no_end_date(cell: [u8]) -> Bool {

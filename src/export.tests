@@ -1,5 +1,5 @@
 import unicode
-import ./helpers { Unseen, date, read_alone }
+import ./helpers { Unseen, all_invisible, all_spaces, date, read_alone }
 import ./span { Stay }
 
 const header = "member,joined,entered,ended\n"
@@ -96,6 +96,23 @@ test "exports that look the same are read the same" (paddings: List<Padding>) {
     read_alone(cells.map(row => row.join(",")).join("\n"), date("2026-12-31"), with_plans: true)
   expect padded.roster.spans == plain.roster.spans
   expect padded.rejections == plain.rejections
+}
+
+test "a row of any spaces or invisible characters is skipped, above the header or below" {
+  blank_rows =
+    (all_spaces() + all_invisible()).map(char => "\"{char}\",,\"{char} {char}\"\n").join("")
+  text = "{blank_rows}{header}{blank_rows}7,2026-01-01,2026-01-01,\n{blank_rows}"
+  export = read_text(text)
+  expect export.rejections.is_empty()
+  expect export.roster.spans.map(span => Int(span.place.line)) == [2 * blank_rows.count("\n") + 2]
+}
+
+test "a row with anything else in it isn't skipped" (drawn: Char, padding: Unseen) {
+  char = each('0', '\0', drawn)
+  if char == '"' or char.is_space() or unicode.is_default_ignorable(char) { return }
+  cell = "\"{padding.written}{char}{padding.written}\""
+  row = each("{cell}", "{padding.written},,,{cell}")
+  expect read_text("{header}{row}\n").rejections.map(rejection => rejection.place.line) == [2]
 }
 
 test "ids that look different are two members" (drawn: Char) {

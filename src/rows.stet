@@ -1,6 +1,7 @@
 // Reads the rows of a CSV file that have anything in them, each with the line on which it starts.
 import csv
 import system
+import ./spacing
 
 pub spec data Row { line: Int, cells: List<List<u8>> }
 
@@ -10,11 +11,9 @@ spec fn line_breaks(cells: [List<u8>]) -> Int {
   cells.sum(cell => cell.count(byte => byte == '\n'))
 }
 
-// A spreadsheet saves a blank row as ",,,".
+// A row is blank if all of its cells would be read as empty. A spreadsheet saves one as ",,,".
 spec fn is_blank(cells: [List<u8>]) -> Bool {
-  every cell in cells {
-    every char in utf8_chars(cell) { is_blank_char(char) }
-  }
+  every cell in cells { spacing.trimmed(cell).is_empty() }
 }
 
 // The rows of `text`, which starts on `line`. A row takes up one line, blank or not, and one more

@@ -9,6 +9,11 @@ pub fn trim(cell: Str) -> Str {
   unicode.trim_where(cell, char => char.is_space() or is_invisible(char))
 }
 
+// What a cell is read as.
+pub spec fn trimmed(cell: [u8]) -> [u8] {
+  if cell.size <= Size.max_items() and cell.utf8() is some(text) { trim(text).bytes } else { cell }
+}
+
 // The words that a person sees in `text`, with one plain space between them.
 pub fn visible_words(text: Str) -> Text {
   var visible = ""
