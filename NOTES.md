@@ -24,6 +24,7 @@
 13. With several files, each rejected row is named by its own file and its line in that file.
 14. Plan names that differ only in case, invisible characters, or the kind or length of a gap between
     words are one plan.
+15. A row is skipped as blank exactly when all of its cells would be read as empty.
 
 ## Other rules
 - A member may rejoin, even on the day they left. A row that has the join date of a span already
@@ -45,7 +46,8 @@
 - A member who entered the records before joining is watched from the join date.
 - A row is also rejected if it has no member id, a date that can't be read, a join or entry date after
   the export, or a different number of cells from the header. Broken quoting refuses the whole file.
-- Blank rows are skipped. Spaces and invisible characters around a cell's text are ignored.
+- Spaces and invisible characters around a cell's text are ignored. A row that holds nothing else is
+  skipped with no warning, even above the header, and still takes up its line number.
 - Column names and plan names ignore case, but member ids don't.
 - When plan names are compared, invisible characters are left out, and then any run of spaces is one
   space. So `GoldPlus` isn't `Gold Plus`, even with a zero-width space in it. Inside a member id or a

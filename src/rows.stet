@@ -90,6 +90,6 @@ pub fn Reader.next(edit self) -> Bool fails csv.ParseError {
     @line = @next_line
     @next_line += 1 + @records.row.sum(cell => cell.bytes.count(byte => byte == '\n'))
     prove @next_line == @line + 1 + line_breaks(csv.cells_of(text, ','))
-    if @records.row.any(cell => not cell.is_blank()) { return true }
+    if @records.row.any(cell => not spacing.trim(cell).is_empty()) { return true }
   }
 }
