@@ -33,3 +33,15 @@ rng = random.Random(1)
 first_day = date(2006, 1, 1).toordinal()
 days = [first_day + rng.randrange(7300) for _ in range(ROWS)]
 check("one-day visits over 20 years", [(day, day + 1) for day in days], counted=7300)
+
+# However many spans are counted, and wherever the next one falls among them.
+visits = [(day, day + 1) for day in range(1, ROWS + 1)]
+check("earliest first", visits, counted=ROWS)
+check("latest first", visits[::-1], counted=ROWS)
+check("from the middle out", sorted(visits, key=lambda visit: abs(visit[0] - ROWS // 2)), counted=ROWS)
+check("shuffled", rng.sample(visits, ROWS), counted=ROWS)
+
+# However many of them a rejected row clashes with.
+half = ROWS // 2
+long_spans = [(rng.randint(1, half), ROWS) for _ in range(half)]
+check("long spans over many visits", visits[:half] + long_spans, counted=half)
