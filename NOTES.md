@@ -34,6 +34,7 @@
 - A rejected row that has the counted span's join date and a different end says so, and any other clash
   `repeats or overlaps`. An end date differs from another date and from none, but `active` and an empty
   cell are the same end. Of several clashing spans, the reason names the one with the earliest join date.
+- A million rows under one member id take only seconds, in any order, however many are counted.
 - A member who leaves on the day they join has a valid span of 0 days. The likelihood alone places
   that departure at half a day.
 - A member who leaves on the day they entered the records late is a departure with no time watched.

@@ -1,4 +1,5 @@
 // The spans that are counted. A roster can't hold the same span twice.
+import sorted { SortedMap }
 import time { Date }
 import ./span { Dates, Stay }
 
@@ -14,10 +15,13 @@ pub data AlreadyCounted {
   has_different_end: Bool,  // The two share a join date, but disagree about the end.
 }
 
+// Where one member's spans are in the roster, by the day numbers of their join dates.
+type Timeline = SortedMap<Int, Size>
+
 pub type Roster {
   pub readonly as_of: Date,  // the day of the export
   pub readonly spans: List<Span> = [],
-  positions: Map<Text, List<Size>> = Map(),  // where each member's spans are in `spans`
+  timelines: Map<Text, Timeline> = Map(),  // by member
 }
   // Each span's days, and whether it's censored, come from its own dates.
   claim every span in @spans { span.is_measured(@as_of) }
@@ -26,10 +30,20 @@ pub type Roster {
   claim every later in 0..@spans.size {
     every earlier in 0..later { not is_counted_twice(@spans[earlier], @spans[later]) }
   }
-  claim every at, span in @spans { @positions.get(span.member) is some(own) and own.has(at) }
-  claim every member, own in @positions {
-    every at in own { at < @spans.size and @spans[at].member == member }
+
+  // Each member's timeline has all of their spans, and nothing else.
+  claim every at, span in @spans {
+    @timelines.get(span.member) is some(own) and own.value_of(span.join_day()) == at
   }
+  claim every member, own in @timelines {
+    own.is_valid() and every entry in own.entries() {
+      entry.value < @spans.size
+        and @spans[entry.value].member == member
+        and @spans[entry.value].join_day() == entry.key
+    }
+  }
+
+fn Span.join_day(self) -> Int { @dates.joined.day_number() }
 
 pub spec fn Span.is_measured(self, as_of: Date) -> Bool {
   @dates.are_in_order(as_of) and @dates.comes_to(@stay, as_of)
@@ -80,8 +94,20 @@ pub fn Roster.new(as_of: Date) -> Roster { Roster { as_of } }
 
 // The position of the span with the earliest join date, among those that `span` clashes with.
 fn Roster.earliest_clash(self, span: Span) -> Size? {
-  own = try @positions.get(span.member)
-  own.filter(at => clash(@spans[at].dates, span.dates)).min_by(at => @spans[at].dates.joined)
+  claim (result is none) == every counted in @spans { not is_counted_twice(counted, span) }
+  claim if result is some(at) {
+    at < @spans.size and is_counted_twice(@spans[at], span) and every other in @spans {
+      if is_counted_twice(other, span) { @spans[at].dates.joined <= other.dates.joined }
+    }
+  }
+
+  // A member's spans don't overlap, so only the two beside this join date need to be looked at.
+  own = try @timelines.get(span.member)
+  before = own.iter().at_most(span.join_day()).descending().first()?.value
+  if before is some(at) and clash(@spans[at].dates, span.dates) { return at }
+  after = own.iter().greater_than(span.join_day()).first()?.value
+  if after is some(at) and clash(@spans[at].dates, span.dates) { return at }
+  none
 }
 
 pub fn Roster.add(edit self, take span: Span) fails AlreadyCounted {
@@ -106,6 +132,6 @@ pub fn Roster.add(edit self, take span: Span) fails AlreadyCounted {
     }
   }
 
-  @positions.get_or_insert(span.member, []).push(@spans.size)
+  _ = @timelines.get_or_insert(span.member, SortedMap.new()).put(span.join_day(), @spans.size)
   @spans.push(span)
 }
