@@ -8,15 +8,14 @@ from datetime import date
 ROWS = 1_000_000
 SECONDS = 15
 PROGRAM = os.environ["PROGRAM"]
+DATES = {day: date.fromordinal(day).isoformat() for day in range(1, ROWS + 2)}
 
 
 def check(name, spans, counted):
     """Each span is the day numbers of its join date and its end."""
     with open("spans.csv", "w") as export:
         export.write("member,joined,entered,ended\n")
-        for joined, ended in spans:
-            day = date.fromordinal(joined).isoformat()
-            export.write(f"guest,{day},{day},{date.fromordinal(ended)}\n")
+        export.writelines(f"guest,{DATES[joined]},{DATES[joined]},{DATES[ended]}\n" for joined, ended in spans)
 
     # The limit is on processor time, so that the scripts beside this one don't use it up.
     command = f'ulimit -t {SECONDS}; exec "$0" spans.csv --as-of 9000-12-31 2> err'
