@@ -1,9 +1,7 @@
 # Notes
 
 ## Open questions about the spec
-- Should the error for a lone file that isn't an export name that file? The ticket says that the error
-  names "any file" that can't be read, but also that one file's warnings are as before. For now they
-  are as before, so `the header has no column named plan` gets a name only with several files.
+None.
 
 ## Rules that must always hold
 1. A span that ends before it starts, or before it entered the records, is rejected with its line
@@ -49,12 +47,13 @@
   the export, or a different number of cells from the header. Broken quoting refuses the whole file.
 - Spaces and invisible characters around a cell's text are ignored. A row that holds nothing else is
   skipped with no warning, even above the header, and still takes up its line number.
-- Column names and plan names ignore case, but member ids don't.
+- Column names and plan names ignore case, but member ids don't. Case is by Unicode's default rules,
+  so the Turkish `YILLIK` and `yıllık` are two plans.
 - When plan names are compared, invisible characters are left out, and then any run of spaces is one
   space. So `GoldPlus` isn't `Gold Plus`, even with a zero-width space in it. Inside a member id or a
-  column name, every character counts.
-- Plans are printed in the order in which they first appear, as they're first spelled. Spans with an
-  empty plan are fitted together, as "No plan".
+  column name, spaces and invisible characters count.
+- Plans are printed in the order in which they first appear, as they're first spelled, with any control
+  character or direction mark replaced. Spans with an empty plan are fitted together, as "No plan".
 - If a month lacks the cohort's day, its last day is used. A projection can't run past the year 9999.
 - The 95% interval is symmetric in the log of the cumulative hazard.
 - If the likelihood has no maximum at a shape between 0.001 and a billion, there's no fit. Nor is
@@ -68,6 +67,8 @@
 - If the span that won is in another file, the reason names that file as well as the line.
 - Reading stops at the first file that can't be read. Its error is all that's printed, with no warnings
   for the files before it. A file with no header at all is such a file.
+- The error for a file that isn't an export, such as `the header has no column named plan`, names the
+  file only if there are several.
 - A file's counted spans include those that `--joined-in` then sets aside.
 - A control character in a file's name is replaced in the report, and escaped in a warning.
 
