@@ -1,5 +1,5 @@
 // These tests run the real main on a simulated machine.
-import server/scenarios { CommandResult, run_command }
+import server/scenarios { CommandResult }
 
 const small_export = """
   member,joined,entered,ended
@@ -28,77 +28,78 @@ const small_report = """
 
   """
 
-fn with_tool(scene: fn()) {
-  scenarios.run(main, autostart: false, files: [("spans.csv", small_export)], scene)
+// The name and contents of each file.
+type NamedFiles = List<(Str, [u8])>
+
+const small_file: NamedFiles = [("spans.csv", small_export)]
+
+// Runs one command, on a machine that has only these files.
+fn churn(arguments: Str, input: [u8] = [], files: NamedFiles = []) -> CommandResult {
+  var result = CommandResult {}
+  scenarios.run(main, autostart: false, files: files, () => {
+    result = scenarios.run_command(arguments, input)
+  })
+
+  result
 }
 
 test "a file and standard input give the same report" with scenarios {
-  with_tool(() => {
-    expected = CommandResult { stdout: small_report }
-    expect run_command("spans.csv --as-of 2026-12-31 --months 3") == expected
-    expect run_command("- --as-of 2026-12-31 --months 3", input: small_export) == expected
-  })
+  expected = CommandResult { stdout: small_report }
+  expect churn("spans.csv --as-of 2026-12-31 --months 3", files: small_file) == expected
+  expect churn("- --as-of 2026-12-31 --months 3", input: small_export) == expected
 }
 
 test "rejected rows are named, and change nothing else in the report" with scenarios {
-  with_tool(() => {
-    clean = run_command("spans.csv --as-of 2026-12-31")
-    input = small_export + "7,2026-05-01,2026-05-01,2026-04-30\n5,2025-09-01,2025-09-01,\n"
-    expect run_command("- --as-of 2026-12-31", input: input) == CommandResult {
-      exit_code: 1,
-      stdout: clean.stdout.replace("0 rejected", "2 rejected"),
-      stderr: "churn: line 8 rejected: the span ends before it starts\n"
-        + "churn: line 9 rejected: it repeats or overlaps the member's span on line 6\n",
-    }
-  })
+  clean = churn("spans.csv --as-of 2026-12-31", files: small_file)
+  input = small_export + "7,2026-05-01,2026-05-01,2026-04-30\n5,2025-09-01,2025-09-01,\n"
+  expect churn("- --as-of 2026-12-31", input: input) == CommandResult {
+    exit_code: 1,
+    stdout: clean.stdout.replace("0 rejected", "2 rejected"),
+    stderr: "churn: line 8 rejected: the span ends before it starts\n"
+      + "churn: line 9 rejected: it repeats or overlaps the member's span on line 6\n",
+  }
 }
 
 test "a wrong command line or an unreadable export exits with 2" with scenarios {
-  with_tool(() => {
-    expect run_command("x --as-of 2026-12-31")
-      == CommandResult { exit_code: 2, stderr: "churn: \"x\": no such file or folder\n" }
-    expect run_command("- --as-of 2026-12-31", input: "id\n")
-      == CommandResult { exit_code: 2, stderr: "churn: the header has no column named member\n" }
-    expect run_command("spans.csv").exit_code == 2
-    expect run_command("spans.csv --as-of 2026-02-30").exit_code == 2
-    expect run_command("spans.csv --as-of 2026-12-31 --months 0").exit_code == 2
-    expect run_command("spans.csv --as-of 2026-12-31 --months 99999").exit_code == 2
-    expect run_command("--help").stdout.contains("usage")
-  })
+  expect churn("x --as-of 2026-12-31")
+    == CommandResult { exit_code: 2, stderr: "churn: \"x\": no such file or folder\n" }
+  expect churn("- --as-of 2026-12-31", input: "id\n")
+    == CommandResult { exit_code: 2, stderr: "churn: the header has no column named member\n" }
+  expect churn("spans.csv", files: small_file).exit_code == 2
+  expect churn("spans.csv --as-of 2026-02-30", files: small_file).exit_code == 2
+  expect churn("spans.csv --as-of 2026-12-31 --months 0", files: small_file).exit_code == 2
+  expect churn("spans.csv --as-of 2026-12-31 --months 99999", files: small_file).exit_code == 2
+  expect churn("--help").stdout.contains("usage")
 }
 
 test "data that can't be fitted get a reason and no numbers, and exit with 3" with scenarios {
-  with_tool(() => {
-    input = "member,joined,entered,ended\n1,2026-01-01,2026-01-01,\n"
-    expect run_command("- --as-of 2026-12-31", input: input) == CommandResult {
-      exit_code: 3,
-      stdout: "Spans as of 2026-12-31: 1 counted, 0 rejected\n\n"
-        + "All plans: 0 ended, 1 active (censored), 0 entered late\n",
-      stderr: "churn: All plans: no fit: no counted span has ended\n",
-    }
-  })
+  input = "member,joined,entered,ended\n1,2026-01-01,2026-01-01,\n"
+  expect churn("- --as-of 2026-12-31", input: input) == CommandResult {
+    exit_code: 3,
+    stdout: "Spans as of 2026-12-31: 1 counted, 0 rejected\n\n"
+      + "All plans: 0 ended, 1 active (censored), 0 entered late\n",
+    stderr: "churn: All plans: no fit: no counted span has ended\n",
+  }
 }
 
 test "no fit exits with 3 even if rows were rejected, and both are reported" with scenarios {
-  with_tool(() => {
-    input = "member,joined,entered,ended\n1,2026-01-01,2026-01-02,\n2,2026-01-01,2026-01-01,soon\n"
-    expect run_command("- --as-of 2026-12-31", input: input) == CommandResult {
-      exit_code: 3,
-      stdout: "Spans as of 2026-12-31: 1 counted, 1 rejected\n\n"
-        + "All plans: 0 ended, 1 active (censored), 1 entered late\n",
-      stderr: "churn: line 3 rejected: ended isn't a date as YYYY-MM-DD, \"active\" or empty\n"
-        + "churn: All plans: no fit: no counted span has ended\n",
-    }
-  })
+  input = "member,joined,entered,ended\n1,2026-01-01,2026-01-02,\n2,2026-01-01,2026-01-01,soon\n"
+  expect churn("- --as-of 2026-12-31", input: input) == CommandResult {
+    exit_code: 3,
+    stdout: "Spans as of 2026-12-31: 1 counted, 1 rejected\n\n"
+      + "All plans: 0 ended, 1 active (censored), 1 entered late\n",
+    stderr: "churn: line 3 rejected: ended isn't a date as YYYY-MM-DD, \"active\" or empty\n"
+      + "churn: All plans: no fit: no counted span has ended\n",
+  }
 }
 
 test "the projection is for a year from next January, unless a cohort is given" with scenarios {
-  with_tool(() => {
-    expect run_command("spans.csv --as-of 2026-12-31").stdout
-      .ends_with("   12  2028-01-01   365     39.0%     7.1%     71.5%\n")
-    expect run_command("spans.csv --as-of 2026-12-31 --cohort 2027-07-15 --months 1").stdout
-      .ends_with("    1  2027-08-15    31     83.5%    30.1%     97.3%\n")
-  })
+  expect churn("spans.csv --as-of 2026-12-31", files: small_file).stdout
+    .ends_with("   12  2028-01-01   365     39.0%     7.1%     71.5%\n")
+  expect churn(
+    "spans.csv --as-of 2026-12-31 --cohort 2027-07-15 --months 1",
+    files: small_file,
+  ).stdout.ends_with("    1  2027-08-15    31     83.5%    30.1%     97.3%\n")
 }
 
 test "a false entry date is believed, and its sign is that too few entered late" with scenarios {
@@ -106,14 +107,12 @@ test "a false entry date is believed, and its sign is that too few entered late"
   input = small_export
     .replace("2022-03-15,2025-01-01", "2022-03-15,{first}")
     .replace("2024-06-01,2025-01-01", "2024-06-01,{second}")
-  with_tool(() => {
-    result = run_command("- --as-of 2026-12-31", input: input)
-    expect result.exit_code == 0 and result.stderr == ""
+  result = churn("- --as-of 2026-12-31", input: input)
+  expect result.exit_code == 0 and result.stderr == ""
 
-    // With the true dates, 2 entered late, and month 12 is 39.0%.
-    expect result.stdout.contains("4 ended, 2 active (censored), 0 entered late\n")
-    expect result.stdout.contains("   12  2028-01-01   365     56.2%")
-  })
+  // With the true dates, 2 entered late, and month 12 is 39.0%.
+  expect result.stdout.contains("4 ended, 2 active (censored), 0 entered late\n")
+  expect result.stdout.contains("   12  2028-01-01   365     56.2%")
 }
 
 const plan_header = "member,joined,entered,ended,plan\n"
@@ -127,31 +126,27 @@ const annual_rows = """
 
 // The report after its first line, for a file that has only these rows.
 fn report_alone(rows: Str, title: Str) -> Text {
-  stdout = run_command("- --as-of 2026-12-31", input: plan_header + rows).stdout
+  stdout = churn("- --as-of 2026-12-31", input: plan_header + rows).stdout
   (stdout.cut('\n').1 else panic("a report has several lines")).replace("All plans", title)
 }
 
 test "each plan is fitted as if alone, and one with no fit doesn't stop the rest" with scenarios {
-  with_tool(() => {
-    monthly_rows = small_export.lines()[1..].map(row => "{row},monthly\n").join("")
-    input = plan_header + "t1,2026-12-01,2026-12-01,,trial\n" + monthly_rows + annual_rows
-    expect run_command("- --as-of 2026-12-31 --by-plan", input: input) == CommandResult {
-      exit_code: 3,
-      stdout: "Spans as of 2026-12-31: 10 counted, 0 rejected\n\n"
-        + "Plan trial: 0 ended, 1 active (censored), 0 entered late\n"
-        + report_alone(monthly_rows, "Plan monthly")
-        + report_alone(annual_rows, "Plan annual"),
-      stderr: "churn: Plan trial: no fit: no counted span has ended\n",
-    }
-  })
+  monthly_rows = small_export.lines()[1..].map(row => "{row},monthly\n").join("")
+  input = plan_header + "t1,2026-12-01,2026-12-01,,trial\n" + monthly_rows + annual_rows
+  expect churn("- --as-of 2026-12-31 --by-plan", input: input) == CommandResult {
+    exit_code: 3,
+    stdout: "Spans as of 2026-12-31: 10 counted, 0 rejected\n\n"
+      + "Plan trial: 0 ended, 1 active (censored), 0 entered late\n"
+      + report_alone(monthly_rows, "Plan monthly")
+      + report_alone(annual_rows, "Plan annual"),
+    stderr: "churn: Plan trial: no fit: no counted span has ended\n",
+  }
 }
 
 test "--by-plan needs a plan column, and some spans" with scenarios {
-  with_tool(() => {
-    expect run_command("spans.csv --as-of 2026-12-31 --by-plan")
-      == CommandResult { exit_code: 2, stderr: "churn: the header has no column named plan\n" }
-    expect run_command("- --as-of 2026-12-31 --by-plan", input: plan_header).exit_code == 3
-  })
+  expect churn("spans.csv --as-of 2026-12-31 --by-plan", files: small_file)
+    == CommandResult { exit_code: 2, stderr: "churn: the header has no column named plan\n" }
+  expect churn("- --as-of 2026-12-31 --by-plan", input: plan_header).exit_code == 3
 }
 
 test "--joined-in chooses among the counted spans, and the kept ones name the plans"
@@ -195,40 +190,32 @@ test "--joined-in chooses among the counted spans, and the kept ones name the pl
         2  2027-03-01    59     88.7%    14.7%     99.3%
 
     """
-  with_tool(() => {
-    expect run_command(
-      "- --as-of 2026-12-31 --months 2 --by-plan --joined-in 12,1,12",
-      input: input,
-    )
-      == CommandResult {
-        exit_code: 1,
-        stdout,
-        stderr: "churn: line 5 rejected: it repeats or overlaps the member's span on line 2\n"
-          + "churn: line 10 rejected: the span ends before it starts\n",
-      }
-  })
+  expect churn("- --as-of 2026-12-31 --months 2 --by-plan --joined-in 12,1,12", input: input)
+    == CommandResult {
+      exit_code: 1,
+      stdout,
+      stderr: "churn: line 5 rejected: it repeats or overlaps the member's span on line 2\n"
+        + "churn: line 10 rejected: the span ends before it starts\n",
+    }
 }
 
 test "setting spans aside isn't a rejection, and the rest are fitted as if alone" with scenarios {
-  with_tool(() => {
-    input = small_export + "7,2026-04-01,2026-04-01,2026-04-09\n8,2025-12-31,2026-01-01,\n"
-    expect run_command("- --as-of 2026-12-31 --months 3 --joined-in 9,6,3,2,1", input: input)
-      == CommandResult {
-        stdout: small_report.replace(
-          "6 counted, 0 rejected\n",
-          "8 counted, 0 rejected\n"
-            + "Joined in January, February, March, June, September: 6 kept, 2 set aside\n",
-        ),
-      }
-  })
+  input = small_export + "7,2026-04-01,2026-04-01,2026-04-09\n8,2025-12-31,2026-01-01,\n"
+  expect churn("- --as-of 2026-12-31 --months 3 --joined-in 9,6,3,2,1", input: input)
+    == CommandResult {
+      stdout: small_report.replace(
+        "6 counted, 0 rejected\n",
+        "8 counted, 0 rejected\n"
+          + "Joined in January, February, March, June, September: 6 kept, 2 set aside\n",
+      ),
+    }
 }
 
 test "--joined-in takes only month numbers" with scenarios {
-  with_tool(() => {
-    result = run_command("spans.csv --as-of 2026-12-31 --joined-in={each("1,13", "", "Jan")}")
-    expect result.exit_code == 2 and result.stdout == ""
-    expect result.stderr.contains("--joined-in") and result.stderr.contains("from 1 to 12")
-  })
+  result =
+    churn("spans.csv --as-of 2026-12-31 --joined-in={each("1,13", "", "Jan")}", files: small_file)
+  expect result.exit_code == 2 and result.stdout == ""
+  expect result.stderr.contains("--joined-in") and result.stderr.contains("from 1 to 12")
 }
 
 test "--observed counts only the months that the records cover from start to finish"
@@ -269,10 +256,8 @@ test "--observed counts only the months that the records cover from start to fin
         4        3     0     40.0%    14.1%     73.1%      37.8%  within
 
     """
-  with_tool(() => {
-    expect run_command("- --as-of 2026-12-31 --months 4 --observed", input: input)
-      == CommandResult { stdout }
-  })
+  expect churn("- --as-of 2026-12-31 --months 4 --observed", input: input)
+    == CommandResult { stdout }
 }
 
 test "--observed follows each member's billing days through short months" with scenarios {
@@ -310,10 +295,8 @@ test "--observed follows each member's billing days through short months" with s
         3        3     1     34.3%    10.1%     70.9%      40.2%  within
 
     """
-  with_tool(() => {
-    expect run_command("- --as-of 2024-04-30 --months 3 --observed", input: input)
-      == CommandResult { stdout }
-  })
+  expect churn("- --as-of 2024-04-30 --months 3 --observed", input: input)
+    == CommandResult { stdout }
 }
 
 test "a plan with no fit still gets its observed table, its warning and its exit code"
@@ -361,14 +344,12 @@ test "a plan with no fit still gets its observed table, its warning and its exit
         4        1     1         -        -         -       0.2%       -
 
     """
-  with_tool(() => {
-    expect run_command("- --as-of 2026-12-31 --months 4 --observed --by-plan", input: input)
-      == CommandResult {
-        exit_code: 3,
-        stdout,
-        stderr: "churn: Plan annual: no fit: no counted span has ended\n",
-      }
-  })
+  expect churn("- --as-of 2026-12-31 --months 4 --observed --by-plan", input: input)
+    == CommandResult {
+      exit_code: 3,
+      stdout,
+      stderr: "churn: Plan annual: no fit: no counted span has ended\n",
+    }
 }
 
 test "a projection that misses the January joiners is flagged, and still exits with 0"
@@ -433,10 +414,8 @@ test "a projection that misses the January joiners is flagged, and still exits w
         4        8     0     26.7%    14.2%     44.4%      59.6%  too high
 
     """
-  with_tool(() => {
-    expect run_command("- --as-of 2025-07-31 --months 4 --joined-in 1 --observed", input: input)
-      == CommandResult { stdout }
-  })
+  expect churn("- --as-of 2025-07-31 --months 4 --joined-in 1 --observed", input: input)
+    == CommandResult { stdout }
 }
 
 test "with no span kept, there's one empty group" with scenarios {
@@ -458,17 +437,12 @@ test "with no span kept, there's one empty group" with scenarios {
         2        0     0         -        -         -          -      -
 
     """
-  with_tool(() => {
-    expect run_command(
-      "- --as-of 2026-12-31 --months 2 --joined-in 7 --observed --by-plan",
-      input: input,
-    )
-      == CommandResult {
-        exit_code: 3,
-        stdout,
-        stderr: "churn: All plans: no fit: no counted span has ended\n",
-      }
-  })
+  expect churn("- --as-of 2026-12-31 --months 2 --joined-in 7 --observed --by-plan", input: input)
+    == CommandResult {
+      exit_code: 3,
+      stdout,
+      stderr: "churn: All plans: no fit: no counted span has ended\n",
+    }
 }
 
 const north = """
@@ -492,10 +466,6 @@ const south = """
 
 const north_with_bad_row = north + "105,monthly,2024-02-01,2025-01-01,2024-11-01\n"
 
-fn with_files(files: [(Str, [u8])], scene: fn()) {
-  scenarios.run(main, autostart: false, files: files, scene)
-}
-
 test "files whose columns differ give one report, with a line for each" with scenarios {
   stdout = """
     Spans as of 2026-12-31: 9 counted, 0 rejected
@@ -514,10 +484,9 @@ test "files whose columns differ give one report, with a line for each" with sce
         3  2027-04-01    90     71.3%    34.9%     89.7%
 
     """
-  with_files([("north.csv", north), ("south.csv", south)], () => {
-    expect run_command("north.csv south.csv --as-of 2026-12-31 --months 3")
-      == CommandResult { stdout }
-  })
+  files: NamedFiles = [("north.csv", north), ("south.csv", south)]
+  expect churn("north.csv south.csv --as-of 2026-12-31 --months 3", files: files)
+    == CommandResult { stdout }
 }
 
 test "the order of the files decides the order and spelling of the plans" with scenarios {
@@ -547,10 +516,9 @@ test "the order of the files decides the order and spelling of the plans" with s
         2  2027-03-01    59     94.2%     6.9%     99.9%
 
     """
-  with_files([("north.csv", north), ("south.csv", south)], () => {
-    expect run_command("south.csv north.csv --as-of 2026-12-31 --months 2 --by-plan")
-      == CommandResult { stdout }
-  })
+  files: NamedFiles = [("north.csv", north), ("south.csv", south)]
+  expect churn("south.csv north.csv --as-of 2026-12-31 --months 2 --by-plan", files: files)
+    == CommandResult { stdout }
 }
 
 test "with several files, a rejected row is named by its own file and line" with scenarios {
@@ -578,14 +546,14 @@ test "with several files, a rejected row is named by its own file and line" with
         2  2027-03-01    59     71.2%    22.7%     92.5%
 
     """
-  with_files([("north.csv", north_with_bad_row), ("clubs/south.csv", south_with_bad_row)], () => {
-    expect run_command("north.csv clubs/south.csv --as-of 2026-12-31 --months 2") == CommandResult {
+  files: NamedFiles = [("north.csv", north_with_bad_row), ("clubs/south.csv", south_with_bad_row)]
+  expect churn("north.csv clubs/south.csv --as-of 2026-12-31 --months 2", files: files)
+    == CommandResult {
       exit_code: 1,
       stdout,
       stderr: "churn: north.csv line 6 rejected: the span ends before its entry into the records\n"
         + "churn: clubs/south.csv line 4 rejected: the span ends before it starts\n",
     }
-  })
 }
 
 test "a file may be just a header, or standard input, and the options cover them all"
@@ -615,10 +583,9 @@ test "a file may be just a header, or standard input, and the options cover them
         3        3     1     50.0%    15.0%     85.0%      74.5%  within
 
     """
-  with_files([("north.csv", north), ("new.csv", "Member,Plan,Joined,Entered,Ended\n")], () => {
-    arguments = "north.csv new.csv - --as-of 2026-12-31 --months 3 --joined-in 1 --observed"
-    expect run_command(arguments, input: south) == CommandResult { stdout }
-  })
+  files: NamedFiles = [("north.csv", north), ("new.csv", "Member,Plan,Joined,Entered,Ended\n")]
+  arguments = "north.csv new.csv - --as-of 2026-12-31 --months 3 --joined-in 1 --observed"
+  expect churn(arguments, input: south, files: files) == CommandResult { stdout }
 }
 
 test "a lone file isn't named in the report or the warnings" with scenarios {
@@ -635,13 +602,12 @@ test "a lone file isn't named in the report or the warnings" with scenarios {
         1  2027-02-01    31     62.3%     5.9%     92.4%
 
     """
-  with_files([("north.csv", north_with_bad_row)], () => {
-    expect run_command("north.csv --as-of 2026-12-31 --months 1") == CommandResult {
-      exit_code: 1,
-      stdout,
-      stderr: "churn: line 6 rejected: the span ends before its entry into the records\n",
-    }
-  })
+  files: NamedFiles = [("north.csv", north_with_bad_row)]
+  expect churn("north.csv --as-of 2026-12-31 --months 1", files: files) == CommandResult {
+    exit_code: 1,
+    stdout,
+    stderr: "churn: line 6 rejected: the span ends before its entry into the records\n",
+  }
 }
 
 test "the first file that can't be read is named, and nothing else is printed" with scenarios {
@@ -654,10 +620,9 @@ test "the first file that can't be read is named, and nothing else is printed" w
     ("cut.csv east.csv", "cut.csv: a quote isn't closed, on line 7"),
   )
   first = each(north, north_with_bad_row)
-  with_files([("north.csv", first), ("east.csv", east), ("cut.csv", south + "\"")], () => {
-    expect run_command("north.csv {arguments} --as-of 2026-12-31")
-      == CommandResult { exit_code: 2, stderr: "churn: {error}\n" }
-  })
+  files: NamedFiles = [("north.csv", first), ("east.csv", east), ("cut.csv", south + "\"")]
+  expect churn("north.csv {arguments} --as-of 2026-12-31", files: files)
+    == CommandResult { exit_code: 2, stderr: "churn: {error}\n" }
 }
 
 test "the command line needs a file, and can't have a second -" with scenarios {
@@ -666,20 +631,18 @@ test "the command line needs a file, and can't have a second -" with scenarios {
     ("- -", "only one FILE can be -"),
     ("- spans.csv -- -", "only one FILE can be -"),
   )
-  with_tool(() => {
-    expect run_command("--as-of 2026-12-31 {files}", input: small_export)
-      == CommandResult { exit_code: 2, stderr: "churn: {error} (see --help)\n" }
-  })
+  expect churn("--as-of 2026-12-31 {files}", input: small_export, files: small_file)
+    == CommandResult { exit_code: 2, stderr: "churn: {error} (see --help)\n" }
 }
 
 test "a file that's given twice is counted once" with scenarios {
-  with_tool(() => {
-    warnings = [2, 3, 4, 5, 6, 7].map(line => {
-      "churn: spans.csv line {line} rejected: "
-        + "it repeats or overlaps the member's span on spans.csv line {line}\n"
-    })
+  warnings = [2, 3, 4, 5, 6, 7].map(line => {
+    "churn: spans.csv line {line} rejected: "
+      + "it repeats or overlaps the member's span on spans.csv line {line}\n"
+  })
 
-    expect run_command("spans.csv spans.csv --as-of 2026-12-31 --months 3") == CommandResult {
+  expect churn("spans.csv spans.csv --as-of 2026-12-31 --months 3", files: small_file)
+    == CommandResult {
       exit_code: 1,
       stdout: small_report.replace(
         "0 rejected\n",
@@ -687,17 +650,15 @@ test "a file that's given twice is counted once" with scenarios {
       ),
       stderr: warnings.join(""),
     }
-  })
 }
 
 test "a file's name is printed as it was given, but can't add a line" with scenarios {
-  with_files([("Süd club.csv", south), ("a\nb", north_with_bad_row)], () => {
-    result = run_command("'./Süd club.csv' 'a\nb' --as-of 2026-12-31")
-    expect result.stdout.lines()[1..3]
-      == ["From ./Süd club.csv: 5 counted, 0 rejected", "From a\u{fffd}b: 4 counted, 1 rejected"]
-    expect result.stderr
-      == "churn: a\\x0ab line 6 rejected: the span ends before its entry into the records\n"
-  })
+  files: NamedFiles = [("Süd club.csv", south), ("a\nb", north_with_bad_row)]
+  result = churn("'./Süd club.csv' 'a\nb' --as-of 2026-12-31", files: files)
+  expect result.stdout.lines()[1..3]
+    == ["From ./Süd club.csv: 5 counted, 0 rejected", "From a\u{fffd}b: 4 counted, 1 rejected"]
+  expect result.stderr
+    == "churn: a\\x0ab line 6 rejected: the span ends before its entry into the records\n"
 }
 
 // The export is made on the 8th, so the 9th is after it. With so few values, rows often clash.
@@ -733,25 +694,24 @@ test "several files give the report that pasting them together would" (
   clubs = [("a", first), ("b", second), ("c", third)]
   pasted = Club { first_column: 0, memberships: clubs.flat_map(((_, club)) => club.memberships) }
   options = "--as-of 2026-03-08 --months 1 --by-plan --observed"
-  with_files([("a", first.csv()), ("b", second.csv()), ("c", third.csv())], () => {
-    together = run_command("- {options}", input: pasted.csv())
-    var from_lines = "", places = List<Text>(), rows_before = 0
-    for (name, club) in clubs {
-      lines = rejected_lines(together.stderr)
-        .map(line => line - rows_before)
-        .filter(line => 2 <= line <= club.memberships.size + 1)
-      counted = club.memberships.size - lines.size
-      from_lines.add("From {name}: {counted} counted, {lines.size} rejected\n")
-      for line in lines { places.push("churn: {name} line {line}") }
-      rows_before += club.memberships.size
-    }
+  files: NamedFiles = [("a", first.csv()), ("b", second.csv()), ("c", third.csv())]
+  together = churn("- {options}", input: pasted.csv())
+  var from_lines = "", places = List<Text>(), rows_before = 0
+  for (name, club) in clubs {
+    lines = rejected_lines(together.stderr)
+      .map(line => line - rows_before)
+      .filter(line => 2 <= line <= club.memberships.size + 1)
+    counted = club.memberships.size - lines.size
+    from_lines.add("From {name}: {counted} counted, {lines.size} rejected\n")
+    for line in lines { places.push("churn: {name} line {line}") }
+    rows_before += club.memberships.size
+  }
 
-    apart = run_command("a b c {options}")
-    expect apart.exit_code == together.exit_code
-    expect apart.stdout == together.stdout.replace(" rejected\n", " rejected\n{from_lines}")
-    warnings = apart.stderr.lines().filter(warning => warning.contains(" rejected: "))
-    expect warnings.map(warning => "{warning.cut_text(" rejected: ").0}") == places
-  })
+  apart = churn("a b c {options}", files: files)
+  expect apart.exit_code == together.exit_code
+  expect apart.stdout == together.stdout.replace(" rejected\n", " rejected\n{from_lines}")
+  warnings = apart.stderr.lines().filter(warning => warning.contains(" rejected: "))
+  expect warnings.map(warning => "{warning.cut_text(" rejected: ").0}") == places
 }
 
 test "a departure that loses to an earlier export isn't called a repeat" with scenarios {
@@ -795,10 +755,9 @@ test "a departure that loses to an earlier export isn't called a repeat" with sc
     churn: december.csv line 5 rejected: it repeats or overlaps the member's span on june.csv line 5
 
     """
-  with_files([("june.csv", june), ("december.csv", december)], () => {
-    expect run_command("june.csv december.csv --as-of 2026-12-31 --months 2")
-      == CommandResult { exit_code: 1, stdout, stderr }
-  })
+  files: NamedFiles = [("june.csv", june), ("december.csv", december)]
+  expect churn("june.csv december.csv --as-of 2026-12-31 --months 2", files: files)
+    == CommandResult { exit_code: 1, stdout, stderr }
 }
 
 test "a reason speaks of the clashing span with the earliest join date" with scenarios {
@@ -834,10 +793,9 @@ test "a reason speaks of the clashing span with the earliest join date" with sce
         2  2027-03-01    59     71.3%    14.2%     94.3%
 
     """
-  with_files([("spans.csv", "{counted}{row}\n")], () => {
-    expect run_command("spans.csv --as-of 2026-12-31 --months 2")
-      == CommandResult { exit_code: 1, stdout, stderr: "churn: line 5 rejected: {reason}\n" }
-  })
+  files: NamedFiles = [("spans.csv", "{counted}{row}\n")]
+  expect churn("spans.csv --as-of 2026-12-31 --months 2", files: files)
+    == CommandResult { exit_code: 1, stdout, stderr: "churn: line 5 rejected: {reason}\n" }
 }
 
 test "a plan isn't split by the spaces or invisible characters inside its name" with scenarios {
@@ -882,10 +840,9 @@ test "a plan isn't split by the spaces or invisible characters inside its name" 
         2  2027-03-01    59     82.5%    14.9%     98.1%
 
     """
-  with_files([("north.csv", north_club), ("south.csv", south_club)], () => {
-    expect run_command("north.csv south.csv --as-of 2026-12-31 --months 2 --by-plan")
-      == CommandResult { stdout }
-  })
+  files: NamedFiles = [("north.csv", north_club), ("south.csv", south_club)]
+  expect churn("north.csv south.csv --as-of 2026-12-31 --months 2 --by-plan", files: files)
+    == CommandResult { stdout }
 }
 
 test "a blank row with invisible characters is skipped, and takes up its line" with scenarios {
@@ -906,17 +863,14 @@ test "a blank row with invisible characters is skipped, and takes up its line" w
         2  2027-03-01    59     80.4%     5.1%     98.4%
 
     """
-  with_tool(() => {
-    arguments = "- --as-of 2026-12-31 --months 2"
-    expect run_command(arguments, input: "{header}{first}\u{200e},,,\n{second}")
-      == CommandResult { stdout }
+  arguments = "- --as-of 2026-12-31 --months 2"
+  expect churn(arguments, input: "{header}{first}\u{200e},,,\n{second}") == CommandResult { stdout }
 
-    input = "\u{200f}\n{header}, \u{ad},\u{3164},\n{first}\u{202a}\u{202c}\n"
-      + "\u{200e},2026-01-01,2026-01-01,\n{second}"
-    expect run_command(arguments, input: input) == CommandResult {
-      exit_code: 1,
-      stdout: stdout.replace("0 rejected", "1 rejected"),
-      stderr: "churn: line 6 rejected: member is empty\n",
-    }
-  })
+  input = "\u{200f}\n{header}, \u{ad},\u{3164},\n{first}\u{202a}\u{202c}\n"
+    + "\u{200e},2026-01-01,2026-01-01,\n{second}"
+  expect churn(arguments, input: input) == CommandResult {
+    exit_code: 1,
+    stdout: stdout.replace("0 rejected", "1 rejected"),
+    stderr: "churn: line 6 rejected: member is empty\n",
+  }
 }
