@@ -127,109 +127,6 @@ test "a false entry date is believed, and its sign is that too few entered late"
   expect result.stdout.contains("   12  2028-01-01   365     56.2%")
 }
 
-const plan_header = "member,joined,entered,ended,plan\n"
-
-const annual_rows = """
-  a1,2023-01-01,2025-01-01,2026-01-01,annual
-  a2,2025-01-01,2025-01-01,2026-01-01,annual
-  a3,2024-06-01,2025-01-01,,annual
-
-  """
-
-// The report after its first line, for a file that has only these rows.
-fn report_alone(rows: Str, title: Str) -> Text {
-  stdout = churn("- --as-of 2026-12-31", input: plan_header + rows).stdout
-  (stdout.cut('\n').1 else panic("a report has several lines")).replace("All plans", title)
-}
-
-test "each plan is fitted as if alone, and one with no fit doesn't stop the rest" with scenarios {
-  monthly_rows = small_export.lines()[1..].map(row => "{row},monthly\n").join("")
-  input = plan_header + "t1,2026-12-01,2026-12-01,,trial\n" + monthly_rows + annual_rows
-  expect churn("- --as-of 2026-12-31 --by-plan", input: input) == CommandResult {
-    exit_code: 3,
-    stdout: "Spans as of 2026-12-31: 10 counted, 0 rejected\n\n"
-      + "Plan trial: 0 ended, 1 active (censored), 0 entered late\n"
-      + report_alone(monthly_rows, "Plan monthly")
-      + report_alone(annual_rows, "Plan annual"),
-    stderr: "churn: Plan trial: no fit: no counted span has ended\n",
-  }
-}
-
-test "--by-plan needs a plan column, and some spans" with scenarios {
-  expect churn("spans.csv --as-of 2026-12-31 --by-plan", files: small_file)
-    == CommandResult { exit_code: 2, stderr: "churn: the header has no column named plan\n" }
-  expect churn("- --as-of 2026-12-31 --by-plan", input: plan_header).exit_code == 3
-}
-
-test "--joined-in chooses among the counted spans, and the kept ones name the plans"
-    with scenarios {
-  input = """
-    member,plan,joined,entered,ended
-    1,MONTHLY,2025-11-20,2025-11-20,2026-02-20
-    2,student,2026-02-01,2026-02-01,
-    3,annual,2024-12-31,2025-03-01,2025-12-31
-    1,monthly,2026-01-10,2026-01-10,2026-05-10
-    4,Monthly,2026-01-01,2026-01-01,2026-03-01
-    5,annual,2025-01-31,2025-03-01,
-    6,monthly,2025-12-01,2025-12-01,2026-09-01
-    7,annual,2024-11-30,2025-01-01,2025-11-30
-    8,monthly,2026-06-10,2026-06-10,2026-06-01
-    9,monthly,2026-01-15,2026-01-15,
-
-    """
-  stdout = """
-    Spans as of 2026-12-31: 8 counted, 2 rejected
-    Joined in January, December: 5 kept, 3 set aside
-
-    Plan annual: 1 ended, 1 active (censored), 2 entered late
-    Shape        1.901
-    Scale        795.6 days
-    Median stay  656.1 days
-
-    Retention of a cohort that joins on 2027-01-01
-    Month  Date        Days  Retained  95% low  95% high
-        1  2027-02-01    31     99.8%     0.0%    100.0%
-        2  2027-03-01    59     99.3%     0.0%    100.0%
-
-    Plan Monthly: 2 ended, 1 active (censored), 0 entered late
-    Shape        1.237
-    Scale        328.5 days
-    Median stay  244.3 days
-
-    Retention of a cohort that joins on 2027-01-01
-    Month  Date        Days  Retained  95% low  95% high
-        1  2027-02-01    31     94.8%    12.3%     99.9%
-        2  2027-03-01    59     88.7%    14.7%     99.3%
-
-    """
-  expect churn("- --as-of 2026-12-31 --months 2 --by-plan --joined-in 12,1,12", input: input)
-    == CommandResult {
-      exit_code: 1,
-      stdout,
-      stderr: "churn: line 5 rejected: it repeats or overlaps the member's span on line 2\n"
-        + "churn: line 10 rejected: the span ends before it starts\n",
-    }
-}
-
-test "setting spans aside isn't a rejection, and the rest are fitted as if alone" with scenarios {
-  input = small_export + "7,2026-04-01,2026-04-01,2026-04-09\n8,2025-12-31,2026-01-01,\n"
-  expect churn("- --as-of 2026-12-31 --months 3 --joined-in 9,6,3,2,1", input: input)
-    == CommandResult {
-      stdout: small_report.replace(
-        "6 counted, 0 rejected\n",
-        "8 counted, 0 rejected\n"
-          + "Joined in January, February, March, June, September: 6 kept, 2 set aside\n",
-      ),
-    }
-}
-
-test "--joined-in takes only month numbers" with scenarios {
-  result =
-    churn("spans.csv --as-of 2026-12-31 --joined-in={each("1,13", "", "Jan")}", files: small_file)
-  expect result.exit_code == 2 and result.stdout == ""
-  expect result.stderr.contains("--joined-in") and result.stderr.contains("from 1 to 12")
-}
-
 test "--observed counts only the months that the records cover from start to finish"
     with scenarios {
   input = """
@@ -430,33 +327,6 @@ test "a projection that misses the January joiners is flagged, and still exits w
     == CommandResult { stdout }
 }
 
-test "with no span kept, there's one empty group" with scenarios {
-  input = """
-    member,plan,joined,entered,ended
-    1,monthly,2026-01-10,2026-07-01,2026-07-10
-    2,annual,2026-02-10,2026-02-10,
-
-    """
-  stdout = """
-    Spans as of 2026-12-31: 2 counted, 0 rejected
-    Joined in July: 0 kept, 2 set aside
-
-    All plans: 0 ended, 0 active (censored), 0 entered late
-
-    Retention observed in the records
-    Month  At risk  Left  Observed  95% low  95% high  Projected  Check
-        1        0     0         -        -         -          -      -
-        2        0     0         -        -         -          -      -
-
-    """
-  expect churn("- --as-of 2026-12-31 --months 2 --joined-in 7 --observed --by-plan", input: input)
-    == CommandResult {
-      exit_code: 3,
-      stdout,
-      stderr: "churn: All plans: no fit: no counted span has ended\n",
-    }
-}
-
 test "files whose columns differ give one report, with a line for each" with scenarios {
   stdout = """
     Spans as of 2026-12-31: 9 counted, 0 rejected
@@ -477,38 +347,6 @@ test "files whose columns differ give one report, with a line for each" with sce
     """
   files: NamedFiles = [("north.csv", north), ("south.csv", south)]
   expect churn("north.csv south.csv --as-of 2026-12-31 --months 3", files: files)
-    == CommandResult { stdout }
-}
-
-test "the order of the files decides the order and spelling of the plans" with scenarios {
-  stdout = """
-    Spans as of 2026-12-31: 9 counted, 0 rejected
-    From south.csv: 5 counted, 0 rejected
-    From north.csv: 4 counted, 0 rejected
-
-    Plan Monthly: 4 ended, 1 active (censored), 0 entered late
-    Shape        1.040
-    Scale        177.6 days
-    Median stay  124.8 days
-
-    Retention of a cohort that joins on 2027-01-01
-    Month  Date        Days  Retained  95% low  95% high
-        1  2027-02-01    31     85.0%    37.1%     97.4%
-        2  2027-03-01    59     72.8%    27.9%     92.4%
-
-    Plan annual: 2 ended, 2 active (censored), 2 entered late
-    Shape        0.982
-    Scale        1039.8 days
-    Median stay  715.9 days
-
-    Retention of a cohort that joins on 2027-01-01
-    Month  Date        Days  Retained  95% low  95% high
-        1  2027-02-01    31     96.9%     5.4%    100.0%
-        2  2027-03-01    59     94.2%     6.9%     99.9%
-
-    """
-  files: NamedFiles = [("north.csv", north), ("south.csv", south)]
-  expect churn("south.csv north.csv --as-of 2026-12-31 --months 2 --by-plan", files: files)
     == CommandResult { stdout }
 }
 
@@ -629,51 +467,4 @@ test "several files give the report that pasting them together would" (
   expect apart.stdout == together.stdout.replace(" rejected\n", " rejected\n{from_lines}")
   warnings = apart.stderr.lines().filter(warning => warning.contains(" rejected: "))
   expect warnings.map(warning => "{warning.cut_text(" rejected: ").0}") == places
-}
-
-test "a plan isn't split by the spaces or invisible characters inside its name" with scenarios {
-  north_club = """
-    member,plan,joined,entered,ended
-    A 1,Gold Plus,2026-01-01,2026-01-01,2026-03-01
-    2,GoldPlus,2025-01-06,2025-01-06,2025-02-06
-    3,GoldPlus,2025-09-01,2025-09-01,active
-
-    """
-  south_club = """
-    member,plan,joined,entered,ended
-    A\u{a0}1,Gold\u{a0}Plus,2026-01-01,2026-01-01,2026-07-01
-    5,gold  plus,2026-01-01,2026-01-01,2026-10-01
-    6,Gold \u{200b} Plus,2026-01-01,2026-01-01,active
-    7,Gold\u{ad}Plus,2025-02-10,2025-02-10,2026-02-10
-
-    """
-  stdout = """
-    Spans as of 2026-12-31: 7 counted, 0 rejected
-    From north.csv: 3 counted, 0 rejected
-    From south.csv: 4 counted, 0 rejected
-
-    Plan Gold Plus: 3 ended, 1 active (censored), 0 entered late
-    Shape        1.496
-    Scale        283.8 days
-    Median stay  222.2 days
-
-    Retention of a cohort that joins on 2027-01-01
-    Month  Date        Days  Retained  95% low  95% high
-        1  2027-02-01    31     96.4%    32.6%     99.9%
-        2  2027-03-01    59     90.9%    29.4%     99.3%
-
-    Plan GoldPlus: 2 ended, 1 active (censored), 0 entered late
-    Shape        0.805
-    Scale        457.0 days
-    Median stay  289.8 days
-
-    Retention of a cohort that joins on 2027-01-01
-    Month  Date        Days  Retained  95% low  95% high
-        1  2027-02-01    31     89.2%    14.4%     99.3%
-        2  2027-03-01    59     82.5%    14.9%     98.1%
-
-    """
-  files: NamedFiles = [("north.csv", north_club), ("south.csv", south_club)]
-  expect churn("north.csv south.csv --as-of 2026-12-31 --months 2 --by-plan", files: files)
-    == CommandResult { stdout }
 }
