@@ -138,42 +138,17 @@ test "a plan with no fit still gets its observed table, its warning and its exit
 
 test "a projection that misses the January joiners is flagged, and still exits with 0"
     with scenarios {
-  input = """
-    member,plan,joined,entered,ended
-    1,quarterly,2024-01-01,2024-01-01,2024-04-01
-    2,quarterly,2025-01-02,2025-01-02,2025-04-02
-    3,quarterly,2024-01-03,2024-01-03,2024-04-03
-    4,quarterly,2025-01-04,2025-01-04,2025-04-04
-    5,quarterly,2024-01-05,2024-01-05,2024-04-05
-    6,quarterly,2025-01-06,2025-01-06,2025-04-06
-    7,quarterly,2024-01-07,2024-01-07,2024-04-07
-    8,quarterly,2025-01-08,2025-01-08,2025-04-08
-    9,quarterly,2024-01-09,2024-01-09,2024-04-09
-    10,quarterly,2025-01-10,2025-01-10,2025-04-10
-    11,quarterly,2024-01-11,2024-01-11,2024-04-11
-    12,quarterly,2025-01-12,2025-01-12,2025-04-12
-    13,quarterly,2024-01-13,2024-01-13,2024-04-13
-    14,quarterly,2025-01-14,2025-01-14,2025-04-14
-    15,quarterly,2024-01-15,2024-01-15,2024-04-15
-    16,quarterly,2025-01-16,2025-01-16,2025-04-16
-    17,quarterly,2024-01-17,2024-01-17,2024-04-17
-    18,quarterly,2025-01-18,2025-01-18,2025-04-18
-    19,quarterly,2024-01-19,2024-01-19,2024-04-19
-    20,quarterly,2025-01-20,2025-01-20,2025-04-20
-    21,quarterly,2024-01-21,2024-01-21,2024-04-21
-    22,quarterly,2025-01-22,2025-01-22,2025-04-22
-    23,quarterly,2024-01-23,2024-01-23,
-    24,quarterly,2025-01-24,2025-01-24,
-    25,quarterly,2024-01-25,2024-01-25,
-    26,quarterly,2025-01-26,2025-01-26,
-    27,quarterly,2024-01-27,2024-01-27,
-    28,quarterly,2025-01-28,2025-01-28,
-    29,quarterly,2024-01-29,2024-01-29,
-    30,quarterly,2025-01-30,2025-01-30,
-    31,quarterly,2025-02-01,2025-02-01,2025-02-10
-    32,quarterly,2025-07-01,2025-07-01,
+  // One member joins on each day from 1 to 30 January, in alternate years. The first 22 leave after
+  // a quarter.
+  var input = "member,plan,joined,entered,ended\n"
+  for member in 1..=30 {
+    year = if member % 2 == 1 { 2024 } else { 2025 }
+    day = member.zero_pad(2)
+    ended = if member <= 22 { "{year}-04-{day}" } else { "" }
+    input.add("{member},quarterly,{year}-01-{day},{year}-01-{day},{ended}\n")
+  }
 
-    """
+  input.add("31,quarterly,2025-02-01,2025-02-01,2025-02-10\n32,quarterly,2025-07-01,2025-07-01,\n")
   stdout = """
     Spans as of 2025-07-31: 32 counted, 0 rejected
     Joined in January: 30 kept, 2 set aside
