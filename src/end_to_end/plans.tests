@@ -30,6 +30,41 @@ test "each plan is fitted as if alone, and one with no fit doesn't stop the rest
   }
 }
 
+test "spans with no plan are fitted together, and a fixed contract has no fit" with scenarios {
+  input = """
+    member,plan,joined,entered,ended
+    1,contract,2025-01-01,2025-01-01,2026-01-01
+    2,,2025-01-06,2025-01-06,2025-02-05
+    3,contract,2025-03-01,2025-03-01,2026-03-01
+    4, ,2025-02-10,2025-02-10,2026-04-01
+    5,contract,2026-06-01,2026-06-01,active
+    6,,2025-09-01,2025-09-01,
+
+    """
+  stdout = """
+    Spans as of 2026-12-31: 6 counted, 0 rejected
+
+    Plan contract: 2 ended, 1 active (censored), 0 entered late
+
+    No plan: 2 ended, 1 active (censored), 0 entered late
+    Shape        0.800
+    Scale        482.7 days
+    Median stay  305.2 days
+
+    Retention of a cohort that joins on 2027-01-01
+    Month  Date        Days  Retained  95% low  95% high
+        1  2027-02-01    31     89.5%    14.0%     99.4%
+        2  2027-03-01    59     83.0%    14.7%     98.2%
+
+    """
+  expect churn("- --as-of 2026-12-31 --months 2 --by-plan", input: input) == CommandResult {
+    exit_code: 3,
+    stdout,
+    stderr: "churn: Plan contract: no fit: "
+      + "the departures are all bunched at the longest stay that was watched\n",
+  }
+}
+
 test "--by-plan needs a plan column, and some spans" with scenarios {
   expect churn("spans.csv --as-of 2026-12-31 --by-plan", files: small_file)
     == CommandResult { exit_code: 2, stderr: "churn: the header has no column named plan\n" }

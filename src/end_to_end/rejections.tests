@@ -70,6 +70,38 @@ test "with several files, a rejected row is named by its own file and line" with
     }
 }
 
+test "a member may rejoin on the day they left, but not after a span of 0 days" with scenarios {
+  input = """
+    member,plan,joined,entered,ended
+    7,monthly,2026-01-01,2026-01-01,2026-04-01
+    7,annual,2026-04-01,2026-04-01,active
+    007,monthly,2026-01-01,2026-01-01,2026-09-01
+    8,monthly,2026-05-05,2026-05-05,2026-05-05
+    8,monthly,2026-05-05,2026-05-05,active
+
+    """
+  stdout = """
+    Spans as of 2026-12-31: 4 counted, 1 rejected
+
+    All plans: 3 ended, 1 active (censored), 0 entered late
+    Shape        0.477
+    Scale        200.0 days
+    Median stay  92.8 days
+
+    Retention of a cohort that joins on 2027-01-01
+    Month  Date        Days  Retained  95% low  95% high
+        1  2027-02-01    31     66.3%    18.1%     90.6%
+        2  2027-03-01    59     57.2%    14.0%     85.3%
+
+    """
+  expect churn("- --as-of 2026-12-31 --months 2", input: input) == CommandResult {
+    exit_code: 1,
+    stdout,
+    stderr: "churn: line 6 rejected: "
+      + "it has the join date of the member's span on line 5, but a different end\n",
+  }
+}
+
 test "a reason speaks of the clashing span with the earliest join date" with scenarios {
   counted = """
     member,plan,joined,entered,ended
@@ -199,4 +231,37 @@ test "a blank row with invisible characters is skipped, and takes up its line" w
     stdout: stdout.replace("0 rejected", "1 rejected"),
     stderr: "churn: line 6 rejected: member is empty\n",
   }
+}
+
+test "a spreadsheet's export is read, and a member who has given notice is rejected"
+    with scenarios {
+  rows = [
+    "\u{feff}Member,Note, JOINED ,Entered,Ended",
+    "1,\"Lee, Ann\r\nsecond card\",2024-06-01,2025-01-01,2025-09-30",
+    ",,,,",
+    "2,,2025-01-06,2025-01-06,2025-02-05",
+    "3,gave notice,2025-02-10,2025-02-10,2027-01-31",
+    "4,,2025-09-01,2025-09-01,Active",
+    "5,,2026-01-02,2025-12-20,2026-12-31",
+  ]
+  stdout = """
+    Spans as of 2026-12-31: 4 counted, 1 rejected
+
+    All plans: 3 ended, 1 active (censored), 1 entered late
+    Shape        0.988
+    Scale        382.6 days
+    Median stay  264.0 days
+
+    Retention of a cohort that joins on 2027-01-01
+    Month  Date        Days  Retained  95% low  95% high
+        1  2027-02-01    31     92.0%    15.0%     99.6%
+        2  2027-03-01    59     85.4%    14.7%     98.7%
+
+    """
+  expect churn("- --as-of 2026-12-31 --months 2", input: rows.join("\r\n") + "\r\n")
+    == CommandResult {
+      exit_code: 1,
+      stdout,
+      stderr: "churn: line 6 rejected: the span ends after the --as-of date\n",
+    }
 }

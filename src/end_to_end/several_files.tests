@@ -81,6 +81,18 @@ test "the first file that can't be read is named, and nothing else is printed" w
     == CommandResult { exit_code: 2, stderr: "churn: {error}\n" }
 }
 
+test "an unclosed quote is reported with its own file and line" with scenarios {
+  broken = """
+    member,plan,joined,entered,ended
+    201,monthly,2025-09-10,2025-09-10,2026-03-10
+    202,"monthly,2026-01-20,2026-01-20,
+
+    """
+  files: NamedFiles = [("north.csv", north), ("south.csv", broken)]
+  expect churn("north.csv south.csv --as-of 2026-12-31", files: files)
+    == CommandResult { exit_code: 2, stderr: "churn: south.csv: a quote isn't closed, on line 3\n" }
+}
+
 // The export is made on the 8th, so the 9th is after it. With so few values, rows often clash.
 type DayOfMonth = Int where 1 <= it <= 9
 type MemberId = Int where 1 <= it <= 4
