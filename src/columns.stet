@@ -1,10 +1,9 @@
 // Finds the export's columns by their headings, and reads a span from a row's cells.
 import time { Date }
 import unicode
-import ./roster { Place, Span }
 import ./rows { Row }
 import ./spacing { trim, trimmed }
-import ./span { Dates, Flaw }
+import ./span { Dates, Flaw, Place, Span }
 
 pub data BadHeader { reason: Text }
 pub data BadRow { reason: Text }

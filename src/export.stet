@@ -1,9 +1,9 @@
 // Reads the clubs' CSV exports into one roster, so that no span is counted in two of them.
 import time { Date }
 import ./columns { BadRow, Columns }
-import ./roster { AlreadyCounted, Place, Roster }
+import ./roster { AlreadyCounted, Roster }
 import ./rows { Row }
-import ./span { Flaw }
+import ./span { Flaw, Place }
 
 pub type Exports {
   pub readonly roster: Roster,

@@ -1,9 +1,8 @@
 // Divides the counted spans into the groups that are fitted separately.
 import printf
 import unicode
-import ./roster { Span }
 import ./spacing
-import ./span { Dates, Stay }
+import ./span { Dates, Span, Stay }
 
 pub data Group { title: Text, spans: List<read Span> }
 

@@ -1,6 +1,6 @@
 // Chooses spans by the month of the year in which they began.
 import time { Month }
-import ./roster { Span }
+import ./span { Span }
 
 pub type JoinMonths { months: Set<Month> }
 

@@ -10,7 +10,7 @@ import ./observed { Observed }
 import ./projection { Projection }
 import ./report
 import ./risk
-import ./roster { Span }
+import ./span { Span }
 import ./weibull
 
 type Files = List<cli.FileOrDash> where it.size > 0

@@ -1,13 +1,7 @@
 // The spans that are counted. A roster can't hold the same span twice.
 import sorted { SortedMap }
 import time { Date }
-import ./span { Dates, Stay }
-
-// Where a row is: the position of its file among those that were read, and its line in that file.
-pub data Place { file: Size, line: Size }
-
-// A row of an export whose dates are in order.
-pub data Span { place: Place, member: Text, plan: Text, dates: Dates, stay: Stay }
+import ./span { Dates, Place, Span }
 
 // The failure for a span that repeats or overlaps the one at `place`.
 pub data AlreadyCounted {
@@ -42,12 +36,6 @@ pub type Roster {
         and @spans[entry.value].join_day() == entry.key
     }
   }
-
-fn Span.join_day(self) -> Int { @dates.joined.day_number() }
-
-pub spec fn Span.is_measured(self, as_of: Date) -> Bool {
-  @dates.are_in_order(as_of) and @dates.comes_to(@stay, as_of)
-}
 
 // The member is in the gym from the join date up to, but not including, the end date.
 spec fn covers(dates: Dates, day: Date) -> Bool {

@@ -1,6 +1,12 @@
 // One membership, and the rules that turn its dates into days.
 import time { Date }
 
+// A row of an export whose dates are in order.
+pub data Span { place: Place, member: Text, plan: Text, dates: Dates, stay: Stay }
+
+// Where a row is: the position of its file among those that were read, and its line in that file.
+pub data Place { file: Size, line: Size }
+
 // The dates of a membership, as the export gives them.
 pub data Dates {
   joined: Date,
@@ -62,4 +68,10 @@ pub fn Dates.stay(self, as_of: Date) -> Stay fails Flaw {
     last_day: time.days_between(@joined, @ended else as_of),
     is_censored: @ended is none,
   }
+}
+
+pub fn Span.join_day(self) -> Int { @dates.joined.day_number() }
+
+pub spec fn Span.is_measured(self, as_of: Date) -> Bool {
+  @dates.are_in_order(as_of) and @dates.comes_to(@stay, as_of)
 }
