@@ -7,7 +7,7 @@ fn figures(months: [(Int, Int)]) -> List<Text> {
 }
 
 // Newcombe (1998), "Two-sided confidence intervals for the single proportion", has these four.
-test "with nobody censored, the interval is Wilson's for the whole cohort" {
+test "with nobody cut off, the interval is Wilson's for the whole cohort" {
   expect figures([(263, 100), (163, 82)])[1] == "25.5 30.8 36.6"
   expect figures([(148, 133)]) == ["6.2 10.1 16.0"]
   expect figures([(20, 20)]) == ["0.0 0.0 16.1"]

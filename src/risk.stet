@@ -55,9 +55,9 @@ fn months_finished(joined: Date, day: Date) -> Size {
 
 // The months in which a span is at risk, and whether it left in the last of them. There are none
 // if `last` is before `first`.
-data Exposure { first: Size, last: Size, has_left: Bool }
+data MonthsAtRisk { first: Size, last: Size, has_left: Bool }
 
-fn Exposure.of_dates(dates: Dates, as_of: Date) -> Exposure {
+fn MonthsAtRisk.of_dates(dates: Dates, as_of: Date) -> MonthsAtRisk {
   claim every month: Int {
     is_at_risk(dates, month, as_of) == (result.first <= month <= result.last)
   }
@@ -72,21 +72,24 @@ fn Exposure.of_dates(dates: Dates, as_of: Date) -> Exposure {
   if dates.ended is some(ended) {
     leaving_month = max(months_to_reach(dates.joined, ended), 1)
     if leaving_month <= finished {
-      return Exposure { first, last: leaving_month, has_left: true }
+      return MonthsAtRisk { first, last: leaving_month, has_left: true }
     }
   }
 
-  Exposure { first, last: finished, has_left: false }
+  MonthsAtRisk { first, last: finished, has_left: false }
 }
 
-// How many spans are first at risk in a month, and how many are last at risk in it.
-data Turnover { arrived: Size = 0, left: Size = 0, censored: Size = 0 }
+// How many spans are first at risk in a month, and how many are last at risk in it, either because
+// they left or because they're cut off.
+data Turnover { arrived: Size = 0, left: Size = 0, cut_off: Size = 0 }
 
 spec fn arrives(dates: Dates, month: Int, as_of: Date) -> Bool {
   is_at_risk(dates, month, as_of) and not is_at_risk(dates, month - 1, as_of)
 }
 
-spec fn is_censored(dates: Dates, month: Int, as_of: Date) -> Bool {
+// The member stayed through this month, and the export came before the next one finished. That
+// isn't the same as being censored, since they may have an end date in the unfinished month.
+spec fn is_cut_off(dates: Dates, month: Int, as_of: Date) -> Bool {
   is_at_risk(dates, month, as_of)
     and not leaves(dates, month, as_of)
     and not is_at_risk(dates, month + 1, as_of)
@@ -95,7 +98,7 @@ spec fn is_censored(dates: Dates, month: Int, as_of: Date) -> Bool {
 spec fn Turnover.counts(self, spans: [Dates], month: Int, as_of: Date) -> Bool {
   @arrived == spans.count(dates => arrives(dates, month, as_of))
     and @left == spans.count(dates => leaves(dates, month, as_of))
-    and @censored == spans.count(dates => is_censored(dates, month, as_of))
+    and @cut_off == spans.count(dates => is_cut_off(dates, month, as_of))
 }
 
 // Only a span's first and last months are marked, so a long one costs no more than a short one.
@@ -106,12 +109,12 @@ fn turnover(spans: [Dates], as_of: Date, months: Size) -> List<Turnover> {
   for done, dates in spans {
     invariant every at, change in changes { change.counts(spans[..done], at + 1, as_of) }
 
-    exposure = Exposure.of_dates(dates, as_of)
-    if exposure.last < exposure.first { continue }
-    if exposure.first <= months { changes[exposure.first - 1].arrived += 1 }
-    if exposure.last <= months {
-      edit last = changes[exposure.last - 1]
-      if exposure.has_left { last.left += 1 } else { last.censored += 1 }
+    at_risk = MonthsAtRisk.of_dates(dates, as_of)
+    if at_risk.last < at_risk.first { continue }
+    if at_risk.first <= months { changes[at_risk.first - 1].arrived += 1 }
+    if at_risk.last <= months {
+      edit last = changes[at_risk.last - 1]
+      if at_risk.has_left { last.left += 1 } else { last.cut_off += 1 }
     }
   }
 
@@ -122,7 +125,7 @@ proof fn at_risk_carries_over(spans: [Dates], month: Int, as_of: Date) {
   claim spans.count(dates => is_at_risk(dates, month + 1, as_of))
     == spans.count(dates => is_at_risk(dates, month, as_of))
       - spans.count(dates => leaves(dates, month, as_of))
-      - spans.count(dates => is_censored(dates, month, as_of))
+      - spans.count(dates => is_cut_off(dates, month, as_of))
       + spans.count(dates => arrives(dates, month + 1, as_of))
 }
 
@@ -147,7 +150,7 @@ pub fn tally(spans: [Dates], as_of: Date, months: Size) -> List<Tally> {
     proof at_risk_carries_over(spans, done + 1, as_of)
     at_risk = staying + change.arrived
     tallies.push(Tally { at_risk, left: change.left })
-    staying = at_risk - change.left - change.censored
+    staying = at_risk - change.left - change.cut_off
   }
 
   tallies
