@@ -15,7 +15,7 @@ pub type Cohort { pub readonly start: Date, pub readonly milestones: List<Milest
 pub fn next_january(as_of: Date) -> Date? { Date.of(as_of.year + 1, 1, 1) }
 
 // Returns none if the last month would end after the year 9999.
-pub fn Cohort.plan(start: Date, months: Months) -> Cohort? {
+pub fn Cohort.starting_on(start: Date, months: Months) -> Cohort? {
   claim (result is not none) == (start.plus_months(months) is not none)
   claim if result is some(cohort) {
     cohort.start == start

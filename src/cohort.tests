@@ -1,7 +1,7 @@
 import ./helpers { date }
 
 fn days_from(start: Str, months: Months) -> List<Int> {
-  cohort = Cohort.plan(date(start), months) else panic("it ends before the year 10000")
+  cohort = Cohort.starting_on(date(start), months) else panic("it ends before the year 10000")
   cohort.milestones.map(milestone => milestone.days)
 }
 
@@ -18,5 +18,5 @@ test "the next January is in the year after the export" {
 
 test "a projection can't run past the calendar" {
   expect days_from("9999-01-01", 11).last() == 334
-  expect Cohort.plan(date("9999-01-01"), each(12, Int.max_value())) is none
+  expect Cohort.starting_on(date("9999-01-01"), each(12, Int.max_value())) is none
 }

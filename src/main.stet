@@ -44,7 +44,7 @@ table Outcome   | exit_code: u8 {
 fn warn(message: Str) { Log.line("churn: {system.unquoted_line(message)}") }
 
 fn Options.cohort(self) -> Cohort? {
-  Cohort.plan(try (@start else cohort.next_january(@as_of)), @months)
+  Cohort.starting_on(try (@start else cohort.next_january(@as_of)), @months)
 }
 
 // Returns the projection that it printed.

@@ -4,7 +4,7 @@ import ./span { Stay }
 import ./weibull { Covariance }
 
 fn january(months: Int) -> Cohort {
-  Cohort.plan(date("2027-01-01"), months) else panic("it ends before the year 10000")
+  Cohort.starting_on(date("2027-01-01"), months) else panic("it ends before the year 10000")
 }
 
 test "at the scale, 1/e remain, and the interval comes from the scale's error alone" {
