@@ -1,5 +1,5 @@
 // The retention that the records show by themselves, and how a projection compares with it.
-import ./projection { Percent, normal_95 }
+import ./percent { Percent, normal_95 }
 import ./risk { Tally }
 
 // The share that stayed through a month, with its 95% interval.
@@ -54,14 +54,14 @@ fn Survival.estimate(self) -> Estimate {
   middle = @share + weight / 2.0
   margin = (weight * @share * (1.0 - @share) + weight * weight / 4.0).sqrt()
   Estimate {
-    retained: percent(@share),
-    low: percent((middle - margin) / (1.0 + weight)),
-    high: percent((middle + margin) / (1.0 + weight)),
+    retained: percent_or_panic(@share),
+    low: percent_or_panic((middle - margin) / (1.0 + weight)),
+    high: percent_or_panic((middle + margin) / (1.0 + weight)),
   }
 }
 
-fn percent(share: F64) -> Percent {
-  projection.percent(share) else panic("a share and its Wilson interval are between 0 and 1")
+fn percent_or_panic(share: F64) -> Percent {
+  percent.of_share(share) else panic("a share and its Wilson interval are between 0 and 1")
 }
 
 pub fn Observed.of_tallies(tallies: [Tally]) -> Observed {

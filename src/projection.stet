@@ -1,10 +1,8 @@
 // Projects a new cohort's retention from a fit.
 import extra/dual { Dual }
 import ./cohort { Cohort, Milestone }
+import ./percent { Percent, normal_95 }
 import ./weibull { Fit, NoFit }
-
-pub type Tenths = Decimal(1)
-pub type Percent = Tenths where 0 <= it <= 100
 
 // The share of the cohort that remains at a milestone, with its 95% interval.
 pub data Retention { milestone: Milestone, expected: Percent, low: Percent, high: Percent }
@@ -14,16 +12,8 @@ pub data Retention { milestone: Milestone, expected: Percent, low: Percent, high
 pub data Projection { months: List<Retention> }
   where every at in 1..months.size { months[at].expected <= months[at - 1].expected }
 
-// 95% of a normal distribution is within this many standard deviations of its mean.
-pub const normal_95 = 1.959963984540054
-
-// Returns none unless the share rounds to a figure from 0% to 100%.
-pub fn percent(share: F64) -> Percent? {
-  Percent.of(try Tenths.from_float(100.0 * share, :half_up))
-}
-
 // Returns none if the hazard isn't a number.
-fn percent_remaining(log_hazard: F64) -> Percent? { percent((-log_hazard.exp()).exp()) }
+fn percent_remaining(log_hazard: F64) -> Percent? { percent.of_share((-log_hazard.exp()).exp()) }
 
 // The interval is symmetric in the log of the cumulative hazard. Any value of that gives a share
 // between zero and one, so nothing has to be cut off.

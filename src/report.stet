@@ -4,7 +4,8 @@ import unicode
 import ./export { File }
 import ./join_months { JoinMonths }
 import ./observed { Observed }
-import ./projection { Percent, Projection }
+import ./percent { Percent }
+import ./projection { Projection }
 import ./span { Stay }
 import ./weibull { Fit }
 
@@ -54,7 +55,7 @@ pub fn retention_table(projection: Projection) -> Text {
   unicode.format_table(rows, [:right, :left, :right, :right, :right, :right]).trim_end()
 }
 
-fn percent_cell(percent: Percent?) -> Text { percent.map(figure => "{figure}%") else "-" }
+fn percent_cell(figure: Percent?) -> Text { figure.map(known => "{known}%") else "-" }
 
 // A group with no fit has no projection.
 pub fn observed_table(records: Observed, projection: Projection?) -> Text {
