@@ -20,7 +20,7 @@ pub type Columns {
   claim @member < @count and @joined < @count and @entered < @count and @ended < @count
   claim if @plan is some(column) { column < @count }
 
-// Every cell of a real file is text, and within the limit on its size.
+// Every real heading passes the first two tests, which `spacing.trimmed` explains.
 spec fn is_headed(heading: [u8], name: Str) -> Bool {
   heading.size <= Size.max_items()
     and heading.utf8() is some(text)

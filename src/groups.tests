@@ -1,4 +1,5 @@
 import ./helpers { Unseen, active, all_invisible, all_spaces, date, read_alone }
+import ./span { borrow_each }
 
 test "each span goes to its own plan, and one with no plan isn't lost" {
   text = """
@@ -10,7 +11,7 @@ test "each span goes to its own plan, and one with no plan isn't lost" {
     1,annual,2026-12-30,2026-12-30,
     """
   spans = read_alone(text, date("2026-12-31"), with_plans: true).roster.spans
-  plan_groups = by_plan(spans.map(span => span))
+  plan_groups = by_plan(borrow_each(spans))
   expect plan_groups.map(group => (group.title, group.stays())) == [
     ("Plan Monthly", [active(0, 1), active(0, 4)]),
     ("No plan", [active(0, 2)]),
@@ -23,7 +24,7 @@ fn plans_of(names: [Text]) -> List<(Text, List<Int>)> {
   var text = "member,plan,joined,entered,ended\n"
   for at, name in names { text.add("{at},\"{name}\",2026-01-01,2026-01-01,\n") }
   spans = read_alone(text, date("2026-12-31"), with_plans: true).roster.spans
-  by_plan(spans.map(span => span)).map(group => {
+  by_plan(borrow_each(spans)).map(group => {
     (group.title, group.spans.map(span => span.member.to_int() else panic("an id is a position")))
   })
 }

@@ -10,7 +10,7 @@ import ./observed { Observed }
 import ./projection { Projection }
 import ./report
 import ./risk
-import ./span { Span }
+import ./span { Span, borrow_each }
 import ./weibull
 
 type Files = List<cli.FileOrDash> where it.size > 0
@@ -126,7 +126,7 @@ fn kept_spans(counted: [Span], joined_in: JoinMonths?) -> List<read Span> {
     result == counted
   }
 
-  if joined_in is some(months) { months.keep(counted) } else { counted.map(span => span) }
+  if joined_in is some(months) { months.keep(counted) } else { borrow_each(counted) }
 }
 
 fn print_report(spans: Exports, options: Options, new_cohort: Cohort) -> Outcome {

@@ -3,11 +3,14 @@
 import time { Date }
 import ./span { Dates }
 
+// Dates run from the year 0 to 9999, so a claim about this many months covers all of any span's.
+const months_in_calendar = 10_000 * 12
+
 pub data Tally { at_risk: Size, left: Size } where left <= at_risk
 
 // The month's start and finish are both within the time that the records cover.
 spec fn is_covered(dates: Dates, month: Int, as_of: Date) -> Bool {
-  1 <= month <= 120_000
+  1 <= month <= months_in_calendar
     and dates.joined.plus_months(month - 1) is some(start)
     and dates.joined.plus_months(month) is some(finish)
     and dates.entered <= start
@@ -16,7 +19,7 @@ spec fn is_covered(dates: Dates, month: Int, as_of: Date) -> Bool {
 
 // Ending on the join date counts as leaving during month 1, so nobody has ended by "month 0".
 spec fn has_ended_by(dates: Dates, month: Int) -> Bool {
-  1 <= month <= 120_000
+  1 <= month <= months_in_calendar
     and dates.ended is some(ended)
     and dates.joined.plus_months(month) is some(finish)
     and ended <= finish
@@ -32,7 +35,7 @@ pub spec fn leaves(dates: Dates, month: Int, as_of: Date) -> Bool {
 
 // The fewest calendar months after `joined` that reach `day`, which is 0 for an earlier day.
 fn months_to_reach(joined: Date, day: Date) -> Size {
-  claim every months in 0..=120_000 {
+  claim every months in 0..=months_in_calendar {
     if joined.plus_months(months) is some(date) { (day <= date) == (result <= months) }
   }
 
@@ -43,8 +46,8 @@ fn months_to_reach(joined: Date, day: Date) -> Size {
 
 // The most calendar months after `joined` that don't go past `day`, which is 0 for an earlier day.
 fn months_finished(joined: Date, day: Date) -> Size {
-  claim result <= 120_000
-  claim every months in 1..=120_000 {
+  claim result <= months_in_calendar
+  claim every months in 1..=months_in_calendar {
     (joined.plus_months(months) is some(date) and date <= day) == (months <= result)
   }
 

@@ -35,7 +35,8 @@ test "a month that's unfinished at the export doesn't count, even if the member 
   expect months_of("9999-11-01", "9999-11-01", "9999-12-31", as_of: "9999-12-31") == "r..."
 }
 
-// The ticket's words, tried on each span in turn.
+// The rules for At risk and Left in NOTES.md, tried on each span in turn. It's a plain model, so it
+// must share no code with risk.stet.
 fn plain_tally(spans: [Dates], as_of: Date, month: Int) -> Tally {
   var at_risk = 0, left = 0
   for dates in spans {

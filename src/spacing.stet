@@ -9,7 +9,9 @@ pub fn trim(cell: Str) -> Str {
   unicode.trim_where(cell, char => char.is_space() or is_invisible(char))
 }
 
-// What a cell is read as.
+// What a cell is read as. A list in a proof may have any size, but `trim` is ordinary code, so the
+// prover only lets it have one of up to `Size.max_items()`. Every real cell is text within that
+// limit, and never gets to the `else`.
 pub spec fn trimmed(cell: [u8]) -> [u8] {
   if cell.size <= Size.max_items() and cell.utf8() is some(text) { trim(text).bytes } else { cell }
 }

@@ -70,6 +70,14 @@ pub fn Dates.stay(self, as_of: Date) -> Stay fails Flaw {
   }
 }
 
+// Groups hold borrows, so that choosing and dividing the spans never copies one. The closure looks
+// idle, but it turns each Span into a `read Span`.
+pub fn borrow_each(spans: [Span]) -> List<read Span> {
+  from spans
+
+  spans.map(span => span)
+}
+
 pub fn Span.join_day(self) -> Int { @dates.joined.day_number() }
 
 pub spec fn Span.is_measured(self, as_of: Date) -> Bool {
