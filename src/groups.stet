@@ -9,7 +9,7 @@ pub data Group { title: Text, spans: List<read Span> }
 pub fn Group.stays(self) -> List<Stay> { @spans.map(span => span.stay) }
 pub fn Group.dates(self) -> List<Dates> { @spans.map(span => span.dates) }
 
-pub fn all_together(spans: [read Span]) -> Group {
+fn all_together(spans: [read Span]) -> Group {
   claim result.spans == spans
 
   Group { title: "All plans", spans: spans }
@@ -35,7 +35,7 @@ spec fn spans_in_plan(spans: [read Span], plan: Str) -> List<read Span> {
   spans.filter(span => is_in_plan(span, plan))
 }
 
-pub fn by_plan(spans: [read Span]) -> List<Group> {
+fn by_plan(spans: [read Span]) -> List<Group> {
   // Each plan has one group, under its own name, with its own spans and no others.
   claim result.size == plans(spans).size and every at, plan in plans(spans) {
     result[at].title == plan_title(plan) and result[at].spans == spans_in_plan(spans, plan)
@@ -66,4 +66,13 @@ pub fn by_plan(spans: [read Span]) -> List<Group> {
   }
 
   groups
+}
+
+// With nothing kept there are no plans, and the one empty group says why there's no fit.
+pub fn to_fit(kept: [read Span], with_plans: Bool) -> List<Group> {
+  claim result.size > 0 and result.sum(group => group.spans.size) == kept.size
+  claim if with_plans and kept.size > 0 { result == by_plan(kept) }
+  claim if not with_plans { result.size == 1 and result[0].spans == kept }
+
+  if with_plans and not kept.is_empty() { by_plan(kept) } else { [all_together(kept)] }
 }

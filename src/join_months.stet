@@ -1,6 +1,6 @@
 // Chooses spans by the month of the year in which they began.
 import time { Month }
-import ./span { Span }
+import ./span { Span, borrow_each }
 
 pub type JoinMonths { months: Set<Month> }
 
@@ -28,7 +28,7 @@ pub fn JoinMonths.names(self) -> Text {
 pub spec fn JoinMonths.include(self, span: Span) -> Bool { @months.has(span.dates.joined.month) }
 
 // Returns the spans that began in one of these months, in any year.
-pub fn JoinMonths.keep(self, spans: [Span]) -> List<read Span> {
+fn JoinMonths.keep(self, spans: [Span]) -> List<read Span> {
   from spans
   claim result == spans.filter(span => @include(span))
 
@@ -38,4 +38,25 @@ pub fn JoinMonths.keep(self, spans: [Span]) -> List<read Span> {
   }
 
   kept
+}
+
+// What `--joined-in` makes of the counted spans. Without it, there are no months.
+pub data Selection { months: JoinMonths?, kept: List<read Span>, set_aside: Int }
+
+pub fn select(counted: [Span], joined_in: JoinMonths?) -> Selection {
+  from counted
+
+  // Each counted span is kept or set aside.
+  claim identical(result.months, joined_in)
+  claim if joined_in is some(months) {
+    result.kept == counted.filter(span => months.include(span))
+      and result.kept.size == counted.count(span => months.include(span))
+      and result.set_aside == counted.count(span => not months.include(span))
+  } else {
+    result.kept == counted and result.set_aside == 0
+  }
+
+  kept = if joined_in is some(months) { months.keep(counted) } else { borrow_each(counted) }
+  set_aside = counted.size - kept.size
+  Selection { months: joined_in, kept, set_aside }
 }

@@ -10,7 +10,6 @@ import ./observed { Observed }
 import ./projection { Projection }
 import ./report
 import ./risk
-import ./span { Span, borrow_each }
 import ./weibull
 
 type Files = List<cli.FileOrDash> where it.size > 0
@@ -95,59 +94,40 @@ fn print_observed(group: Group, as_of: Date, months: Size, retention: Projection
   Console.print(report.observed_table(records, retention))
 }
 
-fn rejection_message(spans: Exports, rejection: Rejection) -> Text {
+fn rejection_message(exports: Exports, rejection: Rejection) -> Text {
   // With several files, a row is named by its own file and its line in that file.
   claim result
-    == if spans.files.size > 1 {
-      "{spans.files[rejection.place.file].name} line {rejection.place.line} rejected: {rejection.reason}"
+    == if exports.files.size > 1 {
+      "{exports.files[rejection.place.file].name} line {rejection.place.line} rejected: {rejection.reason}"
     } else {
       "line {rejection.place.line} rejected: {rejection.reason}"
     }
 
   place = rejection.place
-  line = if spans.files.size > 1 { spans.file_and_line(place) } else { "line {place.line}" }
+  line = if exports.files.size > 1 { exports.file_and_line(place) } else { "line {place.line}" }
   "{line} rejected: {rejection.reason}"
 }
 
-// With nothing kept there are no plans, and the one empty group says why there's no fit.
-fn groups_to_fit(kept: [read Span], by_plan: Bool) -> List<Group> {
-  claim result.size > 0 and result.sum(group => group.spans.size) == kept.size
-  claim if by_plan and kept.size > 0 { result == groups.by_plan(kept) }
-  claim if not by_plan { result.size == 1 and result[0].spans == kept }
-
-  if by_plan and not kept.is_empty() { groups.by_plan(kept) } else { [groups.all_together(kept)] }
-}
-
-fn kept_spans(counted: [Span], joined_in: JoinMonths?) -> List<read Span> {
-  from counted
-  claim if joined_in is some(months) {
-    result == counted.filter(span => months.include(span))
-  } else {
-    result == counted
-  }
-
-  if joined_in is some(months) { months.keep(counted) } else { borrow_each(counted) }
-}
-
-fn print_report(spans: Exports, options: Options, new_cohort: Cohort) -> Outcome {
+fn print_report(exports: Exports, options: Options, new_cohort: Cohort) -> Outcome {
   // Each rejected row is named.
-  claim every rejection in spans.rejections { warn(rejection_message(spans, rejection)) called }
+  claim every rejection in exports.rejections { warn(rejection_message(exports, rejection)) called }
 
   // With several files, each has its counts given once, in order.
-  claim report.file_counts.calls.size == if spans.files.size > 1 { spans.files.size } else { 0 }
-  claim before report.file_counts(file) { spans.files.get(report.file_counts.calls.size) == file }
+  claim report.file_counts.calls.size == if exports.files.size > 1 { exports.files.size } else { 0 }
+  claim before report.file_counts(file) { exports.files.get(report.file_counts.calls.size) == file }
 
   // Each counted span is reported as kept or as set aside.
   claim (report.selection called) == (options.joined_in is not none)
   claim before report.selection(months, kept_count, set_aside) {
     options.joined_in is some(asked)
       and identical(asked, months)
-      and kept_count == spans.roster.spans.count(span => asked.include(span))
-      and set_aside == spans.roster.spans.count(span => not asked.include(span))
+      and kept_count == exports.roster.spans.count(span => asked.include(span))
+      and set_aside == exports.roster.spans.count(span => not asked.include(span))
   }
 
   // Each group is fitted, once, whatever became of the others.
-  spec to_fit = groups_to_fit(kept_spans(spans.roster.spans, options.joined_in), options.by_plan)
+  spec to_fit =
+    groups.to_fit(join_months.select(exports.roster.spans, options.joined_in).kept, options.by_plan)
   claim print_group.calls.size == to_fit.size
   claim before print_group(group, projected) {
     to_fit.get(print_group.calls.size) == group and projected == new_cohort
@@ -158,7 +138,7 @@ fn print_report(spans: Exports, options: Options, new_cohort: Cohort) -> Outcome
   claim before print_observed(group, as_of, months, beside) {
     print_group.calls.size == print_observed.calls.size + 1
       and to_fit.get(print_observed.calls.size) == group
-      and as_of == spans.roster.as_of
+      and as_of == exports.roster.as_of
       and months == new_cohort.milestones.size
       and if beside is some(own) {
         last print_group returned own
@@ -169,24 +149,24 @@ fn print_report(spans: Exports, options: Options, new_cohort: Cohort) -> Outcome
 
   // The exit code is 0 only if nothing is missing, and a missing fit outranks a rejected row.
   claim result.exit_code
-    == if print_group failed _ { 3 } else if spans.rejections.size > 0 { 1 } else { 0 }
+    == if print_group failed _ { 3 } else if exports.rejections.size > 0 { 1 } else { 0 }
 
-  for rejection in spans.rejections { warn(rejection_message(spans, rejection)) }
+  for rejection in exports.rejections { warn(rejection_message(exports, rejection)) }
 
-  counted = spans.roster.spans
-  rejected = spans.rejections.size
-  Console.print("Spans as of {spans.roster.as_of}: {counted.size} counted, {rejected} rejected")
-  if spans.files.size > 1 {
-    for file in spans.files { Console.print(report.file_counts(file)) }
+  counted = exports.roster.spans
+  rejected = exports.rejections.size
+  Console.print("Spans as of {exports.roster.as_of}: {counted.size} counted, {rejected} rejected")
+  if exports.files.size > 1 {
+    for file in exports.files { Console.print(report.file_counts(file)) }
   }
 
-  kept = kept_spans(counted, options.joined_in)
-  if options.joined_in is some(months) {
-    Console.print(report.selection(months, kept.size, counted.size - kept.size))
+  selection = join_months.select(counted, options.joined_in)
+  if selection.months is some(months) {
+    Console.print(report.selection(months, selection.kept.size, selection.set_aside))
   }
 
-  var outcome: Outcome = if spans.rejections.is_empty() { :complete } else { :rows_rejected }
-  for group in groups_to_fit(kept, options.by_plan) {
+  var outcome: Outcome = if exports.rejections.is_empty() { :complete } else { :rows_rejected }
+  for group in groups.to_fit(selection.kept, options.by_plan) {
     retention = some(print_group(group, new_cohort)) catch e {
       warn("{group.title}: no fit: {e.message}")
       outcome = :no_fit
@@ -194,7 +174,7 @@ fn print_report(spans: Exports, options: Options, new_cohort: Cohort) -> Outcome
     }
 
     if options.observed {
-      print_observed(group, spans.roster.as_of, new_cohort.milestones.size, retention)
+      print_observed(group, exports.roster.as_of, new_cohort.milestones.size, retention)
     }
   }
 
@@ -238,9 +218,9 @@ fn run(options: Options, new_cohort: Cohort) -> Outcome {
   claim every print_report returned outcome { result == outcome }
   claim print_report called or result.exit_code == 2
 
-  var spans = Exports.new(options.as_of)
+  var exports = Exports.new(options.as_of)
   for done, file in options.files {
-    invariant spans.files.size == done and spans.roster.as_of == options.as_of
+    invariant exports.files.size == done and exports.roster.as_of == options.as_of
     invariant Exports.read.calls.size == done and io.reader_or_stdin.calls.size == done
     invariant io.Reader.read_all.calls.size == done and not reading_failed()
 
@@ -249,13 +229,13 @@ fn run(options: Options, new_cohort: Cohort) -> Outcome {
       return :unreadable
     }
 
-    spans.read(file.text(), bytes, with_plans: options.by_plan) catch e {
+    exports.read(file.text(), bytes, with_plans: options.by_plan) catch e {
       warn(if options.files.size > 1 { "{file.text()}: {e.reason}" } else { e.reason })
       return :unreadable
     }
   }
 
-  print_report(spans, options, new_cohort)
+  print_report(exports, options, new_cohort)
 }
 
 fn main() -> u8 {
