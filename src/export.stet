@@ -25,7 +25,9 @@ pub type Exports {
 pub data File { name: Text, columns: Columns, counted: Size = 0, rejected: Size = 0 }
 
 // A row that isn't counted. The rest of the file still is.
-pub data Rejection { place: Place, reason: Text }
+pub data Rejection { place: Place, reason: Reason }
+
+pub type Reason = bad_row(BadRow) | flaw(Flaw) | clash(AlreadyCounted)
 
 // The failure for a file that can't be read as an export at all.
 pub data Unreadable { reason: Text }
@@ -81,10 +83,6 @@ spec fn Exports.is_all_before(self, file: Int, line: Int) -> Bool {
 // Every file is taken to have been exported on `as_of`.
 pub fn Exports.new(as_of: Date) -> Exports { Exports { roster: Roster.new(as_of) } }
 
-pub fn Exports.file_and_line(self, place: Place) -> Text {
-  "{@files[place.file].name} line {place.line}"
-}
-
 // Counts or rejects one more row.
 fn Exports.add(edit self, cells: [Text], place: Place) {
   spec row = Row { line: place.line, cells: rows.as_bytes(cells) }
@@ -113,10 +111,10 @@ fn Exports.add(edit self, cells: [Text], place: Place) {
   }
 
   @roster.add(@files[place.file].columns.read_span(cells, place, @roster.as_of)) catch e {
-    reason: Text = match e {
-      BadRow(bad) => bad.reason
-      Flaw(flaw) => flaw.message
-      AlreadyCounted(earlier) => @clash_reason(place, earlier)
+    reason: Reason = match e {
+      BadRow(bad) => :bad_row(bad)
+      Flaw(flaw) => :flaw(flaw)
+      AlreadyCounted(earlier) => :clash(earlier)
     }
 
     @rejections.push(Rejection { place, reason })
@@ -125,16 +123,6 @@ fn Exports.add(edit self, cells: [Text], place: Place) {
   }
 
   @files[place.file].counted += 1
-}
-
-fn Exports.clash_reason(self, rejected: Place, earlier: AlreadyCounted) -> Text {
-  counted = earlier.place
-  line = if counted.file == rejected.file { "line {counted.line}" } else { @file_and_line(counted) }
-  if earlier.has_different_end {
-    "it has the join date of the member's span on {line}, but a different end"
-  } else {
-    "it repeats or overlaps the member's span on {line}"
-  }
 }
 
 fn next_row(edit reader: rows.Reader) -> Bool {

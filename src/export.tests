@@ -1,11 +1,14 @@
 import unicode
 import ./helpers { Unseen, all_invisible, all_spaces, date, read_alone }
+import ./report
 import ./span { Stay }
 
 const header = "member,joined,entered,ended\n"
 
 fn read_text(text: Str) -> Exports { read_alone(text, date("2026-12-31")) }
 fn stays_in(text: Str) -> List<Stay> { read_text(text).roster.spans.map(span => span.stay) }
+
+fn Exports.warnings(self) -> List<Text> { @rejections.map(row => report.rejected_row(self, row)) }
 
 test "columns are found by name, in a file as a spreadsheet saves it" {
   text = "\u{feff}Ended,Name, ENTERED ,member,Joined\r\n"
@@ -39,7 +42,7 @@ test "a bad row is rejected with its line and its reason" {
     ("b,2026-01-01,2026-01-01,,", "the row has 5 cells, not 4"),
   )
   export = read_text("{header}a,2026-01-01,2026-01-01,\n{row}\nc,2026-01-01,2026-01-01,\n")
-  expect export.rejections == [Rejection { place: Place { file: 0, line: 3 }, reason }]
+  expect export.warnings() == ["line 3 rejected: {reason}"]
   expect export.roster.spans.map(span => span.place.line) == [2, 4]
 }
 
@@ -61,17 +64,13 @@ test "member ids that differ only in case are two members" {
 
 test "a repeated row isn't counted twice because a byte-order mark came with it" {
   row = "7,2026-01-01,2026-01-01,\n"
-  expect read_text("{header}{row}\u{feff}{row}").rejections == [
-    Rejection {
-      place: Place { file: 0, line: 3 },
-      reason: "it repeats or overlaps the member's span on line 2",
-    },
-  ]
+  expect read_text("{header}{row}\u{feff}{row}").warnings()
+    == ["line 3 rejected: it repeats or overlaps the member's span on line 2"]
 }
 
 test "a member id that can't be seen is empty" {
-  expect read_text("{header}\u{200b},2026-01-01,2026-01-01,\n").rejections
-    == [Rejection { place: Place { file: 0, line: 2 }, reason: "member is empty" }]
+  expect read_text("{header}\u{200b},2026-01-01,2026-01-01,\n").warnings()
+    == ["line 2 rejected: member is empty"]
 }
 
 data Padding { line: Size, column: Size, in_front: Bool, unseen: Unseen }
@@ -198,11 +197,12 @@ test "each file has its own header, lines and counts" {
     ("new", header),
     ("south", "ended,club,entered,member,joined\n\n2026-01-31,S,2026-01-11,c,2026-01-01\n"),
   ])
-  expect exports.roster.spans.map(span => (exports.file_and_line(span.place), span.stay)) == [
-    ("north line 2", Stay { entry_day: 0, last_day: 30, is_censored: true }),
-    ("south line 3", Stay { entry_day: 10, last_day: 30, is_censored: false }),
+  expect exports.roster.spans.map(span => (span.place, span.stay)) == [
+    (Place { file: 0, line: 2 }, Stay { entry_day: 0, last_day: 30, is_censored: true }),
+    (Place { file: 2, line: 3 }, Stay { entry_day: 10, last_day: 30, is_censored: false }),
   ]
-  expect exports.rejections.map(row => exports.file_and_line(row.place)) == ["north line 3"]
+  expect exports.warnings() == ["north line 3 rejected: joined isn't a date as YYYY-MM-DD"]
+  expect exports.files.map(file => file.name) == ["north", "new", "south"]
   expect exports.counts() == [(1, 1), (0, 0), (1, 0)]
 }
 
@@ -214,9 +214,9 @@ test "a span in two files is counted in the first, which the reason names" {
       "{header}a,2026-05-31,2026-05-31,\na,2026-06-01,2026-06-01,\na,2026-07-01,2026-07-01,",
     ),
   ])
-  expect exports.rejections.map(row => (exports.file_and_line(row.place), row.reason)) == [
-    ("south line 2", "it repeats or overlaps the member's span on north line 4"),
-    ("south line 4", "it repeats or overlaps the member's span on line 3"),
+  expect exports.warnings() == [
+    "south line 2 rejected: it repeats or overlaps the member's span on north line 4",
+    "south line 4 rejected: it repeats or overlaps the member's span on line 3",
   ]
   expect exports.counts() == [(1, 0), (1, 2)]
 }
@@ -271,5 +271,5 @@ test "each clash gets its reason, as in a plain model" (june: List<Visit>, decem
     }
   }
 
-  expect exports.rejections.map(rejection => rejection.reason) == reasons
+  expect exports.rejections.map(rejection => report.reason(exports, rejection)) == reasons
 }

@@ -3,7 +3,7 @@ import io
 import system
 import time { Date }
 import ./cohort { Cohort, Months }
-import ./export { Exports, Rejection }
+import ./export { Exports }
 import ./groups { Group }
 import ./join_months { JoinMonths }
 import ./observed { Observed }
@@ -94,23 +94,11 @@ fn print_observed(group: Group, as_of: Date, months: Size, retention: Projection
   Console.print(report.observed_table(records, retention))
 }
 
-fn rejection_message(exports: Exports, rejection: Rejection) -> Text {
-  // With several files, a row is named by its own file and its line in that file.
-  claim result
-    == if exports.files.size > 1 {
-      "{exports.files[rejection.place.file].name} line {rejection.place.line} rejected: {rejection.reason}"
-    } else {
-      "line {rejection.place.line} rejected: {rejection.reason}"
-    }
-
-  place = rejection.place
-  line = if exports.files.size > 1 { exports.file_and_line(place) } else { "line {place.line}" }
-  "{line} rejected: {rejection.reason}"
-}
-
 fn print_report(exports: Exports, options: Options, new_cohort: Cohort) -> Outcome {
   // Each rejected row is named.
-  claim every rejection in exports.rejections { warn(rejection_message(exports, rejection)) called }
+  claim every rejection in exports.rejections {
+    warn(report.rejected_row(exports, rejection)) called
+  }
 
   // With several files, each has its counts given once, in order.
   claim report.file_counts.calls.size == if exports.files.size > 1 { exports.files.size } else { 0 }
@@ -151,7 +139,7 @@ fn print_report(exports: Exports, options: Options, new_cohort: Cohort) -> Outco
   claim result.exit_code
     == if print_group failed _ { 3 } else if exports.rejections.size > 0 { 1 } else { 0 }
 
-  for rejection in exports.rejections { warn(rejection_message(exports, rejection)) }
+  for rejection in exports.rejections { warn(report.rejected_row(exports, rejection)) }
 
   counted = exports.roster.spans
   rejected = exports.rejections.size

@@ -1,13 +1,47 @@
 // Words the results for the analyst.
 import printf
 import unicode
-import ./export { File }
+import ./export { Exports, File, Rejection }
 import ./join_months { JoinMonths }
 import ./observed { Observed }
 import ./percent { Percent }
 import ./projection { Projection }
-import ./span { Stay }
+import ./span { Place, Stay }
 import ./weibull { Fit }
+
+// A row is named by its line, and by its file too where that could be in doubt.
+fn row_name(exports: Exports, place: Place, with_file: Bool) -> Text {
+  if with_file { "{exports.files[place.file].name} line {place.line}" } else { "line {place.line}" }
+}
+
+pub fn reason(exports: Exports, rejection: Rejection) -> Text {
+  match rejection.reason {
+    :bad_row(bad) => bad.reason
+    :flaw(flaw) => flaw.message
+    :clash(earlier) => {
+      row = row_name(exports, earlier.place, with_file: earlier.place.file != rejection.place.file)
+      if earlier.has_different_end {
+        "it has the join date of the member's span on {row}, but a different end"
+      } else {
+        "it repeats or overlaps the member's span on {row}"
+      }
+    }
+  }
+}
+
+pub fn rejected_row(exports: Exports, rejection: Rejection) -> Text {
+  // With several files, a row is named by its own file and its line in that file.
+  spec place = rejection.place
+  claim result
+    == if exports.files.size > 1 {
+      "{exports.files[place.file].name} line {place.line} rejected: {reason(exports, rejection)}"
+    } else {
+      "line {place.line} rejected: {reason(exports, rejection)}"
+    }
+
+  row = row_name(exports, rejection.place, with_file: exports.files.size > 1)
+  "{row} rejected: {reason(exports, rejection)}"
+}
 
 pub fn file_counts(file: File) -> Text {
   name = printf.replace_control_chars(file.name)
