@@ -71,8 +71,7 @@ fn print_group(group: Group, new_cohort: Cohort) -> Projection {
   fit = weibull.fit(stays)
   retention = projection.project(fit, new_cohort)
   Console.print(report.parameters(fit))
-  Console.print("\nRetention of a cohort that joins on {new_cohort.start}")
-  Console.print(report.retention_table(retention))
+  Console.print("\n{report.retention_table(retention, new_cohort)}")
   retention
 }
 
@@ -90,8 +89,7 @@ fn print_observed(group: Group, as_of: Date, months: Size, retention: Projection
   claim report.observed_table.calls.size == 1
 
   records = Observed.of_tallies(risk.tally(group.dates(), as_of, months))
-  Console.print("\nRetention observed in the records")
-  Console.print(report.observed_table(records, retention))
+  Console.print("\n{report.observed_table(records, retention)}")
 }
 
 fn print_report(exports: Exports, options: Options, new_cohort: Cohort) -> Outcome {
@@ -141,14 +139,12 @@ fn print_report(exports: Exports, options: Options, new_cohort: Cohort) -> Outco
 
   for rejection in exports.rejections { warn(report.rejected_row(exports, rejection)) }
 
-  counted = exports.roster.spans
-  rejected = exports.rejections.size
-  Console.print("Spans as of {exports.roster.as_of}: {counted.size} counted, {rejected} rejected")
+  Console.print(report.totals(exports))
   if exports.files.size > 1 {
     for file in exports.files { Console.print(report.file_counts(file)) }
   }
 
-  selection = join_months.select(counted, options.joined_in)
+  selection = join_months.select(exports.roster.spans, options.joined_in)
   if selection.months is some(months) {
     Console.print(report.selection(months, selection.kept.size, selection.set_aside))
   }
@@ -156,7 +152,7 @@ fn print_report(exports: Exports, options: Options, new_cohort: Cohort) -> Outco
   var outcome: Outcome = if exports.rejections.is_empty() { :complete } else { :rows_rejected }
   for group in groups.to_fit(selection.kept, options.by_plan) {
     retention = some(print_group(group, new_cohort)) catch e {
-      warn("{group.title}: no fit: {e.message}")
+      warn(report.no_fit(group.title, e))
       outcome = :no_fit
       none
     }
@@ -218,7 +214,7 @@ fn run(options: Options, new_cohort: Cohort) -> Outcome {
     }
 
     exports.read(file.text(), bytes, with_plans: options.by_plan) catch e {
-      warn(if options.files.size > 1 { "{file.text()}: {e.reason}" } else { e.reason })
+      warn(report.unreadable(file.text(), e, with_name: options.files.size > 1))
       return :unreadable
     }
   }

@@ -1,13 +1,18 @@
-// Words the results for the analyst.
+// Words the report and its warnings for the analyst.
 import printf
 import unicode
-import ./export { Exports, File, Rejection }
+import ./cohort { Cohort }
+import ./export { Exports, File, Rejection, Unreadable }
 import ./join_months { JoinMonths }
 import ./observed { Observed }
 import ./percent { Percent }
 import ./projection { Projection }
 import ./span { Place, Stay }
-import ./weibull { Fit }
+import ./weibull { Fit, NoFit }
+
+pub fn unreadable(name: Str, failure: Unreadable, with_name: Bool) -> Text {
+  if with_name { "{name}: {failure.reason}" } else { failure.reason }
+}
 
 // A row is named by its line, and by its file too where that could be in doubt.
 fn row_name(exports: Exports, place: Place, with_file: Bool) -> Text {
@@ -43,6 +48,11 @@ pub fn rejected_row(exports: Exports, rejection: Rejection) -> Text {
   "{row} rejected: {reason(exports, rejection)}"
 }
 
+pub fn totals(exports: Exports) -> Text {
+  counted = exports.roster.spans.size
+  "Spans as of {exports.roster.as_of}: {counted} counted, {exports.rejections.size} rejected"
+}
+
 pub fn file_counts(file: File) -> Text {
   name = printf.replace_control_chars(file.name)
   "From {name}: {file.counted} counted, {file.rejected} rejected"
@@ -57,6 +67,8 @@ pub fn counts(title: Str, stays: [Stay]) -> Text {
   late = stays.count(stay => stay.entry_day > 0)
   "{title}: {stays.size - censored} ended, {censored} active (censored), {late} entered late"
 }
+
+pub fn no_fit(title: Str, failure: NoFit) -> Text { "{title}: no fit: {failure.message}" }
 
 // A poor fit can have a scale with hundreds of digits, or one that would round to zero.
 fn days(log_days: F64) -> Text {
@@ -73,7 +85,7 @@ pub fn parameters(fit: Fit) -> Text {
     """
 }
 
-pub fn retention_table(projection: Projection) -> Text {
+pub fn retention_table(projection: Projection, new_cohort: Cohort) -> Text {
   var rows: List<List<Text>> = [["Month", "Date", "Days", "Retained", "95% low", "95% high"]]
   for month in projection.months {
     rows.push([
@@ -86,7 +98,8 @@ pub fn retention_table(projection: Projection) -> Text {
     ])
   }
 
-  unicode.format_table(rows, [:right, :left, :right, :right, :right, :right]).trim_end()
+  lines = unicode.format_table(rows, [:right, :left, :right, :right, :right, :right])
+  "Retention of a cohort that joins on {new_cohort.start}\n{lines.trim_end()}"
 }
 
 fn percent_cell(figure: Percent?) -> Text { figure.map(known => "{known}%") else "-" }
@@ -116,5 +129,6 @@ pub fn observed_table(records: Observed, projection: Projection?) -> Text {
     ])
   }
 
-  unicode.format_table(rows, List.filled(rows[0].size, unicode.Align.right)).trim_end()
+  lines = unicode.format_table(rows, List.filled(rows[0].size, unicode.Align.right))
+  "Retention observed in the records\n{lines.trim_end()}"
 }
