@@ -1,16 +1,13 @@
+// The command: reads its options and files, has the report printed, and chooses the exit code.
 import cli
 import io
-import system
 import time { Date }
 import ./cohort { Cohort, Months }
 import ./export { Exports }
-import ./groups { Group }
+import ./groups
 import ./join_months { JoinMonths }
-import ./observed { Observed }
-import ./projection { Projection }
+import ./output { warn }
 import ./report
-import ./risk
-import ./weibull
 
 type Files = List<cli.FileOrDash> where it.size > 0
 
@@ -40,129 +37,35 @@ table Outcome   | exit_code: u8 {
   no_fit        | 3
 }
 
-fn warn(message: Str) { Log.line("churn: {system.unquoted_line(message)}") }
+fn outcome_of(are_all_fitted: Bool, rejected: Size) -> Outcome {
+  // The exit code is 0 only if nothing is missing, and a missing fit outranks a rejected row.
+  claim result.exit_code == if not are_all_fitted { 3 } else if rejected > 0 { 1 } else { 0 }
+
+  if not are_all_fitted { :no_fit } else if rejected > 0 { :rows_rejected } else { :complete }
+}
 
 fn Options.cohort(self) -> Cohort? {
   Cohort.starting_on(try (@start else cohort.next_january(@as_of)), @months)
 }
 
-// Returns the projection that it printed.
-fn print_group(group: Group, new_cohort: Cohort) -> Projection {
-  // The group is fitted once, and its shape, scale and table all come from that fit.
-  claim weibull.fit.calls.size == 1
-  claim before weibull.fit(fitted) { fitted == group.spans.map(span => span.stay) }
-  claim before report.parameters(shown) { last weibull.fit returned fit and identical(fit, shown) }
-  claim before projection.project(used, projected) {
-    last weibull.fit returned fit and identical(fit, used) and projected == new_cohort
-  }
-
-  claim before report.retention_table(shown) { last projection.project returned shown }
-  claim if succeeds { report.parameters called and report.retention_table called }
-  claim if succeeds { last projection.project returned shown and shown == result }
-
-  // A group with no fit gets no shape, scale or projection.
-  claim fails == (weibull.fit failed _ or projection.project failed _)
-  claim if fails {
-    report.parameters never called and report.retention_table never called
-  }
-
-  stays = group.stays()
-  Console.print("\n{report.counts(group.title, stays)}")
-  fit = weibull.fit(stays)
-  retention = projection.project(fit, new_cohort)
-  Console.print(report.parameters(fit))
-  Console.print("\n{report.retention_table(retention, new_cohort)}")
-  retention
-}
-
-fn print_observed(group: Group, as_of: Date, months: Size, retention: Projection?) {
-  // The table is of this group's own spans, beside the projection that was given.
-  claim before risk.tally(spans, day, count) {
-    spans == group.spans.map(span => span.dates) and day == as_of and count == months
-  }
-
-  claim before Observed.of_tallies(tallies) { last risk.tally returned tallies }
-  claim before report.observed_table(shown, beside) {
-    last Observed.of_tallies returned shown and beside == retention
-  }
-
-  claim report.observed_table.calls.size == 1
-
-  records = Observed.of_tallies(risk.tally(group.dates(), as_of, months))
-  Console.print("\n{report.observed_table(records, retention)}")
-}
-
 fn print_report(exports: Exports, options: Options, new_cohort: Cohort) -> Outcome {
-  // Each rejected row is named.
-  claim every rejection in exports.rejections {
-    warn(report.rejected_row(exports, rejection)) called
+  // Each part is printed for these exports, in the way that the options ask.
+  spec selected = join_months.select(exports.roster.spans, options.joined_in)
+  spec divided = groups.to_fit(selected.kept, options.by_plan)
+  claim output.warn_of_rejections(exports) called
+  claim output.print_counts(exports, selected) called
+  claim output.print_groups(divided, new_cohort, exports.roster.as_of, options.observed) called
+  claim output.print_counts.calls.size == 1 and output.print_groups.calls.size == 1
+  claim every output.print_groups returned are_all_fitted {
+    result == outcome_of(are_all_fitted, exports.rejections.size)
   }
 
-  // With several files, each has its counts given once, in order.
-  claim report.file_counts.calls.size == if exports.files.size > 1 { exports.files.size } else { 0 }
-  claim before report.file_counts(file) { exports.files.get(report.file_counts.calls.size) == file }
-
-  // Each counted span is reported as kept or as set aside.
-  claim (report.selection called) == (options.joined_in is not none)
-  claim before report.selection(months, kept_count, set_aside) {
-    options.joined_in is some(asked)
-      and identical(asked, months)
-      and kept_count == exports.roster.spans.count(span => asked.include(span))
-      and set_aside == exports.roster.spans.count(span => not asked.include(span))
-  }
-
-  // Each group is fitted, once, whatever became of the others.
-  spec to_fit =
-    groups.to_fit(join_months.select(exports.roster.spans, options.joined_in).kept, options.by_plan)
-  claim print_group.calls.size == to_fit.size
-  claim before print_group(group, projected) {
-    to_fit.get(print_group.calls.size) == group and projected == new_cohort
-  }
-
-  // With --observed, each group ends with its own records, beside its own projection if it has one.
-  claim print_observed.calls.size == if options.observed { to_fit.size } else { 0 }
-  claim before print_observed(group, as_of, months, beside) {
-    print_group.calls.size == print_observed.calls.size + 1
-      and to_fit.get(print_observed.calls.size) == group
-      and as_of == exports.roster.as_of
-      and months == new_cohort.milestones.size
-      and if beside is some(own) {
-        last print_group returned own
-      } else {
-        not (last print_group returned _)
-      }
-  }
-
-  // The exit code is 0 only if nothing is missing, and a missing fit outranks a rejected row.
-  claim result.exit_code
-    == if print_group failed _ { 3 } else if exports.rejections.size > 0 { 1 } else { 0 }
-
-  for rejection in exports.rejections { warn(report.rejected_row(exports, rejection)) }
-
-  Console.print(report.totals(exports))
-  if exports.files.size > 1 {
-    for file in exports.files { Console.print(report.file_counts(file)) }
-  }
-
+  output.warn_of_rejections(exports)
   selection = join_months.select(exports.roster.spans, options.joined_in)
-  if selection.months is some(months) {
-    Console.print(report.selection(months, selection.kept.size, selection.set_aside))
-  }
-
-  var outcome: Outcome = if exports.rejections.is_empty() { :complete } else { :rows_rejected }
-  for group in groups.to_fit(selection.kept, options.by_plan) {
-    retention = some(print_group(group, new_cohort)) catch e {
-      warn(report.no_fit(group.title, e))
-      outcome = :no_fit
-      none
-    }
-
-    if options.observed {
-      print_observed(group, exports.roster.as_of, new_cohort.milestones.size, retention)
-    }
-  }
-
-  outcome
+  output.print_counts(exports, selection)
+  to_fit = groups.to_fit(selection.kept, options.by_plan)
+  are_all_fitted = output.print_groups(to_fit, new_cohort, exports.roster.as_of, options.observed)
+  outcome_of(are_all_fitted, exports.rejections.size)
 }
 
 spec fn reading_failed() -> Bool {
