@@ -2,9 +2,14 @@ import random
 import time { Date }
 import unicode
 import ./export { Exports }
-import ./span { Stay }
+import ./span { Dates, Stay }
 
 pub fn date(text: Str) -> Date { Date.parse(text) else panic("a test's date is valid") }
+
+// An empty `ended` means that there's no end date.
+pub fn dates_of(joined: Str, entered: Str, ended: Str) -> Dates {
+  Dates { joined: date(joined), entered: date(entered), ended: Date.parse(ended) }
+}
 
 pub fn read_alone(bytes: [u8], as_of: Date, with_plans: Bool = false) -> Exports {
   var exports = Exports.new(as_of)
@@ -48,6 +53,12 @@ pub fn left(entry_day: Int, last_day: Int) -> Stay {
 
 pub fn active(entry_day: Int, last_day: Int) -> Stay {
   Stay { entry_day, last_day, is_censored: true }
+}
+
+// Turns a drawn member into a stay. It's a tuple, so that each test can draw its own range of days.
+pub fn stay_of(member: (Int, Int, Bool)) -> Stay {
+  (entry_day, days_watched, is_censored) = member
+  Stay { entry_day, last_day: entry_day + days_watched, is_censored }
 }
 
 // A plain model that shares nothing with the program. A departure contributes its density, an

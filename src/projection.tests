@@ -1,5 +1,5 @@
 import random
-import ./helpers { active, date, left, simulated_stays }
+import ./helpers { active, date, left, simulated_stays, stay_of }
 import ./span { Stay }
 import ./weibull { Covariance }
 
@@ -63,14 +63,11 @@ fn expect_sound_projection(fit: Fit) {
 
 // The mix of tiny and huge spans gives extreme shapes and very wide intervals.
 type Days = Int where 0 <= it <= 1_800_000
-data Member { entry_day: Days, days_watched: Days, is_censored: Bool }
 
-test "whatever the data, retention never rises and stays in range" (members: List<Member>) {
-  stays = members.map(member => Stay {
-    entry_day: member.entry_day,
-    last_day: member.entry_day + member.days_watched,
-    is_censored: member.is_censored,
-  })
+test "whatever the data, retention never rises and stays in range" (
+  members: List<(Days, Days, Bool)>,
+) {
+  stays = members.map(member => stay_of(member))
 
   // These two give any sample a maximum, so every run gets as far as a projection.
   expect_sound_projection(weibull.fit(stays + [left(0, 1), active(0, 3_600_001)]))

@@ -1,9 +1,8 @@
-import ./helpers { date }
+import ./helpers { date, dates_of }
 
 // Draws one span's first four months: `r` if it's at risk, `L` if it also left, and `.` otherwise.
 fn months_of(joined: Str, entered: Str, ended: Str, as_of: Str = "2026-12-31") -> Text {
-  dates = Dates { joined: date(joined), entered: date(entered), ended: Date.parse(ended) }
-  tally([dates], date(as_of), 4)
+  tally([dates_of(joined, entered, ended)], date(as_of), 4)
     .map(month => if month.left == 1 { "L" } else if month.at_risk == 1 { "r" } else { "." })
     .join("")
 }

@@ -1,7 +1,7 @@
-import ./helpers { date }
+import ./helpers { date, dates_of }
 
 fn span_on(line: Size, member: Str, joined: Str, ended: Str) -> Span {
-  dates = Dates { joined: date(joined), entered: date(joined), ended: Date.parse(ended) }
+  dates = dates_of(joined, joined, ended)
   Span {
     place: Place { file: 0, line },
     member,

@@ -1,9 +1,8 @@
-import ./helpers { date }
+import ./helpers { date, dates_of }
 
-// Measures a span in an export of 2026-12-31. An empty `ended` means that there's no end date.
+// Measures a span in an export of 2026-12-31.
 fn measure(joined: Str, entered: Str, ended: Str) -> Stay {
-  dates = Dates { joined: date(joined), entered: date(entered), ended: Date.parse(ended) }
-  dates.stay(date("2026-12-31"))
+  dates_of(joined, entered, ended).stay(date("2026-12-31"))
 }
 
 test "durations are whole calendar days, leap days included" {

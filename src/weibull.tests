@@ -1,4 +1,4 @@
-import ./helpers { active, left, simulated_stays, textbook_log_likelihood }
+import ./helpers { active, left, simulated_stays, stay_of, textbook_log_likelihood }
 
 // The 6-MP arm of Freireich's leukemia trial, whose Weibull fit is in many textbooks.
 fn freireich() -> List<Stay> {
@@ -145,15 +145,10 @@ test "departures a day apart give a very large shape, without overflow" {
 }
 
 type Days = Int where 0 <= it <= 4000
-data Member { entry_day: Days, days_watched: Days, is_censored: Bool }
 
-test "no nearby model is more likely, by the textbook formula" (members: List<Member>) {
+test "no nearby model is more likely, by the textbook formula" (members: List<(Days, Days, Bool)>) {
   // Every generated sample has a maximum, thanks to these three.
-  stays = [left(0, 20), left(0, 300), active(0, 8001)] + members.map(member => Stay {
-    entry_day: member.entry_day,
-    last_day: member.entry_day + member.days_watched,
-    is_censored: member.is_censored,
-  })
+  stays = [left(0, 20), left(0, 300), active(0, 8001)] + members.map(member => stay_of(member))
 
   model = fit(stays)
   shape = model.log_shape.exp()
