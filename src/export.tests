@@ -1,5 +1,6 @@
 import unicode
 import ./helpers { Unseen, all_invisible, all_spaces, date, read_alone }
+import ./memberships { DayOfMonth, Membership, csv_of, export_day, in_march }
 import ./report
 import ./span { Stay }
 
@@ -142,27 +143,20 @@ test "a file that isn't an export is refused whole" {
   }
 }
 
-// The export is made on the 8th, so the 9th is after it. With so few values, rows often clash.
-type DayOfMonth = Int where 1 <= it <= 9
-data Membership { is_ann: Bool, joined: DayOfMonth, entered: DayOfMonth, ended: DayOfMonth? }
+test "every row is counted or rejected, as in a plain model" (
+  drawn: List<(Bool, DayOfMonth, DayOfMonth, DayOfMonth?)>,
+) {
+  rows = drawn.map(((id, joined, entered, ended)) => Membership {
+    member: "{id}",
+    joined,
+    entered,
+    ended,
+  })
 
-fn Membership.csv_line(self) -> Text {
-  ended = @ended.map(day => "2026-03-0{day}") else ""
-  "{@is_ann},2026-03-0{@joined},2026-03-0{@entered},{ended}\n"
-}
-
-fn Membership.is_member_on(self, day: Int) -> Bool { @joined <= day < (@ended else 99) }
-
-fn Membership.clashes_with(self, other: Membership) -> Bool {
-  @is_ann == other.is_ann
-    and (@joined == other.joined or @is_member_on(other.joined) or other.is_member_on(@joined))
-}
-
-test "every row is counted or rejected, as in a plain model" (memberships: List<Membership>) {
   var counted = List<Membership>(), stays = List<Stay>(), rejected_lines = List<Int>()
-  for at, row in memberships {
-    last = row.ended else 8
-    if last > 8
+  for at, row in rows {
+    last = row.ended else export_day
+    if last > export_day
         or last < row.joined
         or last < row.entered
         or counted.any(other => row.clashes_with(other)) {
@@ -178,7 +172,7 @@ test "every row is counted or rejected, as in a plain model" (memberships: List<
     })
   }
 
-  export = read_alone(header + memberships.map(row => row.csv_line()).join(""), date("2026-03-08"))
+  export = read_alone(csv_of(rows), date(in_march(export_day)))
   expect export.roster.spans.map(span => span.stay) == stays
   expect export.rejections.map(rejection => Int(rejection.place.line)) == rejected_lines
 }
@@ -221,8 +215,7 @@ test "a span in two files is counted in the first, which the reason names" {
   expect exports.counts() == [(1, 0), (1, 2)]
 }
 
-// A row whose dates are in order, so that only a clash can get it rejected. Most are short, so that
-// a long one often clashes with several.
+// Most spans are short, so that a long one often clashes with several.
 table Length | days: Int? {
   same_day   | 0
   one_day    | 1
@@ -231,38 +224,32 @@ table Length | days: Int? {
   active     | none
 }
 
-data Visit { is_ann: Bool, joined: DayOfMonth, length: Length, says_active: Bool }
+data Counted { row: Membership, file: Text, line: Int }
 
-fn Visit.is_member_on(self, day: Int) -> Bool { @joined <= day < @joined + (@length.days else 99) }
-
-fn Visit.clashes_with(self, other: Visit) -> Bool {
-  @is_ann == other.is_ann
-    and (@joined == other.joined or @is_member_on(other.joined) or other.is_member_on(@joined))
-}
-
-fn Visit.csv_line(self) -> Text {
-  no_end = if @says_active { "active" } else { "" }
-  ended = @length.days.map(days => "2026-03-{(@joined + days).zero_pad(2)}") else no_end
-  "{@is_ann},2026-03-0{@joined},2026-03-0{@joined},{ended}\n"
-}
-
-data Counted { visit: Visit, file: Text, line: Int }
-
-test "each clash gets its reason, as in a plain model" (june: List<Visit>, december: List<Visit>) {
+test "each clash gets its reason, as in a plain model" (
+  june: List<(Bool, DayOfMonth, Length, Bool)>,
+  december: List<(Bool, DayOfMonth, Length, Bool)>,
+) {
   var exports = Exports.new(date("2026-12-31")), counted = List<Counted>(), reasons = List<Text>()
-  for (file, visits) in [("june", june), ("december", december)] {
-    exports.read(file, header + visits.map(visit => visit.csv_line()).join(""))
-    for at, visit in visits {
-      clashes = counted.filter(other => visit.clashes_with(other.visit))
-      earliest = clashes.min_by(other => other.visit.joined) else {
-        counted.push(Counted { visit, file, line: at + 2 })
+  for (file, drawn) in [("june", june), ("december", december)] {
+    // Each row's dates are in order, so only a clash can get it rejected.
+    rows = drawn.map(((id, joined, length, says_active)) => {
+      ended = length.days.map(days => joined + days)
+      Membership { member: "{id}", joined, entered: joined, ended, says_active }
+    })
+
+    exports.read(file, csv_of(rows))
+    for at, row in rows {
+      clashes = counted.filter(other => row.clashes_with(other.row))
+      earliest = clashes.min_by(other => other.row.joined) else {
+        counted.push(Counted { row, file, line: at + 2 })
         continue
       }
 
       in_file = if earliest.file == file { "" } else { "{earliest.file} " }
       span = "the member's span on {in_file}line {earliest.line}"
       reasons.push(
-        if earliest.visit.joined == visit.joined and earliest.visit.length != visit.length {
+        if earliest.row.joined == row.joined and earliest.row.ended != row.ended {
           "it has the join date of {span}, but a different end"
         } else {
           "it repeats or overlaps {span}"

@@ -1,6 +1,7 @@
 // One report from the exports of several clubs.
 import server/scenarios { CommandResult }
 import ../main { NamedFiles, churn, north, north_with_bad_row, south }
+import ../memberships { DayOfMonth, Membership, csv_of, export_day, in_march }
 
 test "files whose columns differ give one report, with a line for each" with scenarios {
   stdout = """
@@ -93,23 +94,16 @@ test "an unclosed quote is reported with its own file and line" with scenarios {
     == CommandResult { exit_code: 2, stderr: "churn: south.csv: a quote isn't closed, on line 3\n" }
 }
 
-// The export is made on the 8th, so the 9th is after it. With so few values, rows often clash.
-type DayOfMonth = Int where 1 <= it <= 9
 type MemberId = Int where 1 <= it <= 4
 type Plan = annual | monthly
-data Membership { member: MemberId, plan: Plan, joined: DayOfMonth, ended: DayOfMonth? }
-data Club { first_column: u8, memberships: List<Membership> }
-
-fn Membership.cells(self) -> List<Text> {
-  joined = "2026-03-0{@joined}"
-  ["{@member}", "{@plan.name}", joined, joined, @ended.map(day => "2026-03-0{day}") else ""]
-}
+data Club { first_column: u8, drawn: List<(MemberId, Plan, DayOfMonth, DayOfMonth?)> }
 
 fn Club.csv(self) -> Text {
-  header: List<Text> = ["member", "plan", "joined", "entered", "ended"]
-  turn = @first_column % 5
-  rows = [header] + @memberships.map(row => row.cells())
-  rows.map(cells => (cells[turn..] + cells[..turn]).join(",") + "\n").join("")
+  rows = @drawn.map(((id, plan, joined, ended)) => {
+    Membership { member: "{id}", plan: plan.name, joined, entered: joined, ended }
+  })
+
+  csv_of(rows, @first_column)
 }
 
 // The line of each rejected row, from the warnings about a lone file.
@@ -124,19 +118,19 @@ test "several files give the report that pasting them together would" (
   third: Club,
 ) with scenarios {
   clubs = [("a", first), ("b", second), ("c", third)]
-  pasted = Club { first_column: 0, memberships: clubs.flat_map(((_, club)) => club.memberships) }
-  options = "--as-of 2026-03-08 --months 1 --by-plan --observed"
+  pasted = Club { first_column: 0, drawn: clubs.flat_map(((_, club)) => club.drawn) }
+  options = "--as-of {in_march(export_day)} --months 1 --by-plan --observed"
   files: NamedFiles = [("a", first.csv()), ("b", second.csv()), ("c", third.csv())]
   together = churn("- {options}", input: pasted.csv())
   var from_lines = "", places = List<Text>(), rows_before = 0
   for (name, club) in clubs {
     lines = rejected_lines(together.stderr)
       .map(line => line - rows_before)
-      .filter(line => 2 <= line <= club.memberships.size + 1)
-    counted = club.memberships.size - lines.size
+      .filter(line => 2 <= line <= club.drawn.size + 1)
+    counted = club.drawn.size - lines.size
     from_lines.add("From {name}: {counted} counted, {lines.size} rejected\n")
     for line in lines { places.push("churn: {name} line {line}") }
-    rows_before += club.memberships.size
+    rows_before += club.drawn.size
   }
 
   apart = churn("a b c {options}", files: files)
