@@ -3,15 +3,15 @@
 
 Each span is tried against each month, and the share and the sample size are exact fractions.
 """
-import os
 import random
 import re
-import subprocess
 from calendar import monthrange
 from datetime import date, timedelta
 from fractions import Fraction
 from math import sqrt
 from statistics import NormalDist
+
+from gyms import all_spans, plan_sections, report
 
 RECORDS_BEGAN = date(2024, 1, 31)
 AS_OF = date(2026, 11, 30)
@@ -95,22 +95,12 @@ def check(section, spans):
 def main():
     rng = random.Random(1)
     gym = {plan: simulate(rng, *model) for plan, model in PLANS.items()}
-    export = "member,plan,joined,entered,ended\n" + "".join(
-        f"{plan}{number},{plan},{joined},{entered},{ended or 'active'}\n"
-        for plan, spans in gym.items() for number, (joined, entered, ended) in enumerate(spans))
-
-    def run(exit_code, *options):
-        command = [os.environ["PROGRAM"], "-", "--as-of", str(AS_OF), "--months", str(MONTHS), "--observed"]
-        result = subprocess.run(command + list(options), input=export, text=True, capture_output=True)
-        assert result.returncode == exit_code, result.stderr
-        return result.stdout
-
-    seen = check(run(0, "--cohort", "2028-01-31"), [span for spans in gym.values() for span in spans])
+    seen = check(report(gym, AS_OF, MONTHS, "--observed", "--cohort", "2028-01-31"), all_spans(gym))
     for months in (range(1, 13), (12, 1, 8)):
+        options = ("--observed", "--by-plan", "--joined-in", ",".join(map(str, months)))
         # Nobody leaves the life plan, so it has no fit.
-        sections = run(3, "--by-plan", "--joined-in", ",".join(map(str, months))).split("\nPlan ")[1:]
-        assert [section.split(":")[0] for section in sections] == list(PLANS)
-        for section, spans in zip(sections, gym.values()):
+        printed = report(gym, AS_OF, MONTHS, *options, exit_code=3)
+        for section, spans in plan_sections(gym, printed):
             seen |= check(section, [span for span in spans if span[0].month in months])
     assert seen == {"too high", "too low", "within", "-"}, seen
 

@@ -4,16 +4,17 @@
 The plain fit shares no method with the program. It searches the textbook likelihood directly in the
 shape and scale, and takes the Hessian by finite differences.
 """
-import os
 import random
 import re
-import subprocess
 from datetime import date, timedelta
 from math import exp, log, sqrt
 from statistics import NormalDist
 
+from gyms import all_spans, plan_sections, report
+
 RECORDS_BEGAN = date(2024, 1, 1)
 AS_OF = date(2026, 12, 31)
+MONTHS = 36
 PLANS = {"monthly": (0.55, 250), "annual": (1.7, 800), "student": (1.0, 120)}
 
 
@@ -78,7 +79,7 @@ def check(section, spans):
     shape_variance, shared, scale_variance = covariance(f, shape, scale)
     z = NormalDist().inv_cdf(0.975)
     rows = re.findall(r"([\d.]+)% +([\d.]+)% +([\d.]+)%", section)
-    assert len(rows) == 36, section
+    assert len(rows) == MONTHS, section
     for month, row in enumerate(rows, 1):
         days = (date(2027 + month // 12, 1 + month % 12, 1) - date(2027, 1, 1)).days
         by_shape, by_scale = log(days / scale), -shape / scale
@@ -91,18 +92,8 @@ def check(section, spans):
 def main():
     rng = random.Random(1)
     gym = {plan: simulate(rng, *model, count=300) for plan, model in PLANS.items()}
-    export = "member,plan,joined,entered,ended\n" + "".join(
-        f"{plan}{number},{plan},{joined},{entered},{ended or 'active'}\n"
-        for plan, spans in gym.items() for number, (joined, entered, ended) in enumerate(spans))
-
-    def run(*options):
-        command = [os.environ["PROGRAM"], "-", "--as-of", str(AS_OF), "--months", "36", *options]
-        return subprocess.run(command, input=export, text=True, capture_output=True, check=True).stdout
-
-    check(run(), [span for spans in gym.values() for span in spans])
-    sections = run("--by-plan").split("\nPlan ")[1:]
-    assert [section.split(":")[0] for section in sections] == list(PLANS)
-    for section, spans in zip(sections, gym.values()):
+    check(report(gym, AS_OF, MONTHS), all_spans(gym))
+    for section, spans in plan_sections(gym, report(gym, AS_OF, MONTHS, "--by-plan")):
         check(section, spans)
 
 
