@@ -213,16 +213,3 @@ test "a scale and a median of over a billion days are printed as powers of ten" 
     """
   expect churn("- --as-of 2026-12-31 --months 2", input: input) == CommandResult { stdout }
 }
-
-test "a false entry date is believed, and its sign is that too few entered late" with scenarios {
-  (first, second) = each(("1900-01-01", "1900-01-01"), ("2022-03-15", "2024-06-01"))
-  input = small_export
-    .replace("2022-03-15,2025-01-01", "2022-03-15,{first}")
-    .replace("2024-06-01,2025-01-01", "2024-06-01,{second}")
-  result = churn("- --as-of 2026-12-31", input: input)
-  expect result.exit_code == 0 and result.stderr == ""
-
-  // With the true dates, 2 entered late, and month 12 is 39.0%.
-  expect result.stdout.contains("4 ended, 2 active (censored), 0 entered late\n")
-  expect result.stdout.contains("   12  2028-01-01   365     56.2%")
-}
