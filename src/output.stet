@@ -70,7 +70,8 @@ fn print_group(group: Group, new_cohort: Cohort) -> Projection {
   fit = weibull.fit(stays)
   retention = projection.project(fit, new_cohort)
   Console.print(report.parameters(fit))
-  Console.print("\n{report.retention_table(retention, new_cohort)}")
+  Console.print("")
+  Console.print(report.retention_table(retention, new_cohort))
   retention
 }
 
@@ -88,7 +89,8 @@ fn print_observed(group: Group, as_of: Date, months: Size, retention: Projection
   claim report.observed_table.calls.size == 1
 
   records = Observed.of_tallies(risk.tally(group.dates(), as_of, months))
-  Console.print("\n{report.observed_table(records, retention)}")
+  Console.print("")
+  Console.print(report.observed_table(records, retention))
 }
 
 // Returns whether every group has a fit.
