@@ -45,7 +45,8 @@ pub fn rejected_row(exports: Exports, rejection: Rejection) -> Text {
     }
 
   row = row_name(exports, rejection.place, with_file: exports.files.size > 1)
-  "{row} rejected: {reason(exports, rejection)}"
+  why = reason(exports, rejection)  // Making this inside the string measured slower.
+  "{row} rejected: {why}"
 }
 
 pub fn totals(exports: Exports) -> Text {
